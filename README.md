@@ -1,0 +1,3 @@
+# Segments Without Pages
+
+A simulated segmented memory, as a package for Stet programs. SPEC.md describes it.
