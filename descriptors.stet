@@ -1,0 +1,67 @@
+// The descriptor table, which turns a segment number into a base and a length.
+
+// A slot that reaches this generation is never used again, since starting over at 0 would revive
+// its old numbers.
+const last_generation: u32 = 0xffff_ffff
+
+// A segment's number. The slot says which descriptor to look at, and the generation counts the
+// segments that had that slot before. It prints as "slot.generation".
+pub data Segment { slot: u32, generation: u32 }
+
+pub Segment is Shown {
+  fn text(self) -> Text { "{@slot}.{@generation}" }
+}
+
+type State = vacant | absent | present
+
+// Where a segment is, and how long. The base means something only while the segment is present.
+pub type Descriptor {
+  pub readonly base: Size = 0,
+  pub readonly length: Size = 0,
+  generation: u32 = 0,
+  state: State = :vacant,
+}
+
+pub fn Descriptor.is_present(self) -> Bool { @state is :present }
+
+pub type Table { entries: List<Descriptor> = [], vacant_slots: List<u32> = [] }
+
+pub fn Table.new() -> Table { Table {} }
+
+// This is the one lookup that an access makes. It's safe to call with a made-up number.
+pub inline fn Table.find(self, segment: Segment) -> Descriptor? {
+  entry = try @entries.get(segment.slot)
+  if entry.generation == segment.generation and entry.state is not :vacant { entry } else { none }
+}
+
+// Adds an absent segment. Returns none if all 2^32 slots are used up.
+pub fn Table.add(edit self, length: Size) -> Segment? {
+  slot = @vacant_slots.pop() else { try @add_slot() }
+  edit entry = @entries[slot]
+  entry.length = length
+  entry.state = :absent
+  Segment { slot, generation: entry.generation }
+}
+
+fn Table.add_slot(edit self) -> u32? {
+  slot = try u32.of(@entries.size)
+  @entries.push(Descriptor {})
+  slot
+}
+
+pub fn Table.remove(edit self, segment: Segment) {
+  require @find(segment) is not none
+
+  generation = segment.generation + 1
+  @entries[segment.slot] = Descriptor { generation }
+  if generation < last_generation { @vacant_slots.push(segment.slot) }
+}
+
+// Records that a segment has been brought in or moved.
+pub fn Table.place(edit self, segment: Segment, base: Size) {
+  require @find(segment) is not none
+
+  edit entry = @entries[segment.slot]
+  entry.base = base
+  entry.state = :present
+}
