@@ -1,0 +1,35 @@
+import sim
+import tasks
+import ./drawings { layout_of }
+
+test "the best fit is the smallest gap that's large enough, and then the lowest" {
+  layout = layout_of("....aa..b...cd...")
+  expect layout.best_fit(1) == 1 and layout.best_fit(2) == 1
+  expect layout.best_fit(3) == 2
+  expect layout.best_fit(4) == 0
+  expect layout.best_fit(5) is none
+}
+
+test "removing a block joins the gaps on both sides of it" {
+  var layout = layout_of("..aaa.bb.")
+  expect (layout.free, layout.gap_count(), layout.largest_gap()) == (4, 3, 2)
+  layout.remove(0)
+  expect (layout.free, layout.gap_count(), layout.largest_gap()) == (7, 2, 6)
+  layout.remove(0)
+  expect (layout.free, layout.gap_count(), layout.largest_gap()) == (9, 1, 9)
+}
+
+test "a memory that's full, or has no bytes, has no gaps" {
+  layout = layout_of(each("aab", ""))
+  expect (layout.free, layout.gap_count(), layout.largest_gap()) == (0, 0, 0)
+  expect layout.best_fit(1) is none
+}
+
+test "a block can't be put on top of another, or past the end" {
+  sim.allow_panics(1)
+  block = Block { segment: Segment { slot: 0, generation: 0 }, base: each(0, 2, 4, 5), length: 3 }
+  expect tasks.isolated(() => {
+    var layout = layout_of("..aaa..")
+    layout.insert(block)
+  }) fails tasks.StopReport { .. }
+}
