@@ -65,3 +65,9 @@ pub fn Table.place(edit self, segment: Segment, base: Size) {
   entry.base = base
   entry.state = :present
 }
+
+pub fn Table.mark_absent(edit self, segment: Segment) {
+  require @find(segment) is not none
+
+  @entries[segment.slot].state = :absent
+}

@@ -9,10 +9,12 @@ pub module
 import hint
 import ./descriptors { Table }
 import ./layout { Layout }
+import ./planner { Candidates, Plan }
 
 pub type Segment = descriptors.Segment
 pub type Descriptor = descriptors.Descriptor
 pub type Block = layout.Block
+pub type Method = planner.Method
 
 const word_size = 8
 
@@ -30,12 +32,41 @@ pub Fault is Shown {
   }
 }
 
+// How room was found for a segment. Each cost is the bytes that the cheapest plan of that kind
+// would move. It's none if there's no such plan, or if a gap fit and so none was looked for.
+pub data Decision { segment: Segment, method: Method, slide_cost: Int?, swap_cost: Int? }
+
+// The work that a memory has done since it was made.
+pub data Traffic {
+  // The number of times that an absent segment was brought in.
+  arrivals: Int = 0,
+
+  // Bytes copied from one place in memory to another.
+  slid: Int = 0,
+
+  swapped_out: Int = 0,
+  swapped_in: Int = 0,
+}
+
+pub fn Traffic.bytes_moved(self) -> Int { @slid + @swapped_out + @swapped_in }
+
+// The free memory as it is now.
+pub data Gaps { count: Int, total: Int, largest: Int }
+
+// The free bytes outside the largest gap, which no one segment can add to it until something moves.
+pub fn Gaps.stranded(self) -> Int { @total - @largest }
+
 pub type Memory {
   // The physical memory. Gaps still hold whatever was last there.
   pub readonly core: List<u8>,
 
+  pub readonly traffic: Traffic = Traffic {},
+  pub readonly last_decision: Decision? = none,
   table: Table = Table.new(),
   layout: Layout,
+
+  // The backing store. It has the bytes of each absent segment that has ever been touched.
+  images: Map<Segment, List<u8>> = Map(),
 }
 
 pub fn Memory.new(capacity: Size) -> Memory {
@@ -51,6 +82,7 @@ pub fn Memory.create(edit self, length: Int) -> Segment fails Fault {
 pub fn Memory.delete(edit self, segment: Segment) fails Fault {
   descriptor = @descriptor(segment) else fail :no_such_segment
   if descriptor.is_present() { @layout.remove(@layout.position_of(descriptor.base)) }
+  _ = @images.swap_remove(segment)
   @table.remove(segment)
 }
 
@@ -59,6 +91,10 @@ pub inline fn Memory.descriptor(self, segment: Segment) -> Descriptor? { @table.
 
 // Returns the segments that are present, in order of address.
 pub fn Memory.blocks(self) -> [Block] { @layout.blocks }
+
+pub fn Memory.gaps(self) -> Gaps {
+  Gaps { count: @layout.gap_count(), total: @layout.free, largest: @layout.largest_gap() }
+}
 
 pub inline fn Memory.load(edit self, segment: Segment, offset: Int) -> u8 fails Fault {
   address = @translate(segment, offset, 1)
@@ -107,10 +143,72 @@ inline fn Memory.translate(edit self, segment: Segment, offset: Int, count: Int)
 // Makes an absent segment present, and returns its base.
 fn Memory.bring_in(edit self, segment: Segment, length: Size) -> Size fails Fault {
   hint.no_inline()
-  gap = @layout.best_fit(length) else fail :no_room
-  base = @layout.gap_start(gap)
-  @core[base..base + length].fill(0)
-  @layout.insert(Block { segment, base, length })
-  @table.place(segment, base)
-  base
+  candidates = planner.weigh(@layout, length)
+  plan = candidates.cheapest() else fail :no_room
+  @make_room(plan)
+
+  image = @images.swap_remove(segment) else []
+  block = Block { segment, base: plan.base, length }
+  @core[block.base..block.base + image.size].copy_from(image)
+  @settle(block, image.size)
+
+  @traffic.arrivals += 1
+  @traffic.swapped_in += image.size
+  @last_decision = decision(segment, plan, candidates)
+  block.base
+}
+
+fn decision(segment: Segment, plan: Plan, candidates: Candidates) -> Decision {
+  Decision {
+    segment,
+    method: plan.method,
+    slide_cost: candidates.slide?.cost,
+    swap_cost: candidates.swap_out?.cost,
+  }
+}
+
+// Gives a block to its segment. Only the first `filled` bytes are the segment's own so far, and the
+// rest are cleared of whatever the last owner left.
+fn Memory.settle(edit self, block: Block, filled: Size) {
+  @core[block.base + filled..block.end()].fill(0)
+  @layout.insert(block)
+  @table.place(block.segment, block.base)
+}
+
+fn Memory.make_room(edit self, plan: Plan) {
+  match plan.method {
+    :fit => {}
+    :slide => @slide_down(plan.first, plan.end)
+    :swap_out => @swap_out_group(plan.first, plan.end)
+  }
+}
+
+// Packs the blocks in first..end against whatever is below them.
+fn Memory.slide_down(edit self, first: Size, end: Size) {
+  var group = copy @layout.blocks[first..end], floor = @layout.gap_start(first)
+  for edit block in group {
+    block = @move_block(block, floor)
+    floor = block.end()
+  }
+
+  @layout.replace(first, end, group)
+}
+
+// Moves a segment's bytes and mends its descriptor. The caller puts the result in the layout.
+fn Memory.move_block(edit self, block: Block, base: Size) -> Block {
+  if base == block.base { return block }
+  @table.place(block.segment, base)
+  @core.copy_items(block.base, base, block.length)
+  @traffic.slid += block.length
+  Block { ..block, base }
+}
+
+fn Memory.swap_out_group(edit self, first: Size, end: Size) {
+  for block in @layout.blocks[first..end] {
+    @table.mark_absent(block.segment)
+    @images[block.segment] = copy @core[block.base..block.end()]
+    @traffic.swapped_out += block.length
+  }
+
+  @layout.replace(first, end, [])
 }

@@ -68,3 +68,72 @@ test "a segment can be empty, or as long as the memory, but no longer" {
   expect memory.load(memory.create(0), 0) fails :out_of_bounds
   expect memory.load(memory.create(8), 7) == 0
 }
+
+// Makes a present segment that holds this text.
+fn Memory.holding(edit self, text: Str) -> Segment {
+  segment = @create(text.size)
+  @write(segment, 0, text)
+  segment
+}
+
+// Makes a memory from a drawing in which a dot is a free byte, and a run of one letter is a segment
+// that holds those letters.
+fn memory_of(drawing: Str) -> Memory {
+  var memory = Memory.new(drawing.size), fillers = List<Segment>()
+  for run in drawing.bytes.chunks_by(letter => letter) {
+    segment = memory.holding(run.utf8_lossy())
+    if run[0] == '.' { fillers.push(segment) }
+  }
+
+  for filler in fillers { memory.delete(filler) }
+  memory
+}
+
+// Shows the bytes of the segments that are present, with a 0 for a zero and a dot for a free byte.
+fn Memory.drawing(self) -> Text {
+  var picture = List.filled(@core.size, u8('.'))
+  for block in @blocks() {
+    for at in block.base..block.end() {
+      picture[at] = if @core[at] == 0 { '0' } else { @core[at] }
+    }
+  }
+
+  picture.utf8_lossy()
+}
+
+fn Memory.named(self, letter: u8) -> Segment {
+  block = @blocks().first_where(each => @core[each.base] == letter) else panic("it isn't present")
+  block.segment
+}
+
+test "neighbors slide together when a swap would be no cheaper" {
+  var memory = memory_of("aaaa..b.c..dddd")
+  expect memory.gaps() == Gaps { count: 3, total: 5, largest: 2 } and memory.gaps().stranded() == 3
+
+  segment = memory.holding("xxx")
+  expect memory.drawing() == "aaaabxxxc..dddd"
+  expect memory.last_decision == Decision { segment, method: :slide, slide_cost: 1, swap_cost: 1 }
+  expect memory.traffic.slid == 1 and memory.traffic.bytes_moved() == 1
+  expect memory.gaps().stranded() == 0
+}
+
+test "a group is swapped out when that moves less, and comes back as it was" {
+  var memory = memory_of("..aaaaa.b.cc.ddddd.")
+  (b, c) = (memory.named('b'), memory.named('c'))
+  segment = memory.holding("xxxxxx")
+  expect memory.drawing() == "..aaaaaxxxxxxddddd."
+  expect memory.last_decision
+    == Decision { segment, method: :swap_out, slide_cost: 13, swap_cost: 3 }
+
+  expect memory.read(c, 0, 2) == "cc".bytes and memory.load(b, 0) == 'b'
+  expect memory.drawing() == "ccaaaaaxxxxxxdddddb"
+  expect (memory.traffic.swapped_out, memory.traffic.swapped_in, memory.traffic.slid) == (3, 3, 0)
+}
+
+test "deleting a segment that's swapped out frees its image" {
+  var memory = memory_of("aa")
+  a = memory.named('a')
+  _ = memory.holding("bb")
+  memory.delete(a)
+  expect memory.images.is_empty()
+}
