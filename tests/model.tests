@@ -1,0 +1,206 @@
+// Runs the package beside a plain model, in which each segment is just a list of bytes. The model
+// doesn't decide where segments go. It watches where they went, and works out from that what was
+// moved, and whether any other way would have moved less.
+
+import random
+import segments { Block, Fault, Gaps, Memory, Segment }
+
+const capacity = 24
+
+// Both ranges go a little past what's valid.
+type Length = Int where -1 <= it <= capacity + 1
+type Offset = Int where -1 <= it <= 9
+
+// A u8 picks a segment. Most pick one that exists, and a few pick one that has been deleted.
+type Step = create(Length) | delete(u8) | read(u8, Offset, Offset) | write(u8, Offset, Offset)
+
+type Run {
+  memory: Memory = Memory.new(capacity),
+  contents: Map<Segment, List<u8>> = Map(),
+  deleted: List<Segment> = [],
+  last_byte: u8 = 0,
+
+  // For each segment that has been swapped out, how many of its bytes are in the backing store.
+  stored: Map<Segment, Int> = Map(),
+}
+
+fn Run.pick(self, choice: u8) -> Segment {
+  pool = if choice % 8 == 7 { copy @deleted } else { @contents.keys() }
+  if pool.is_empty() { Segment { slot: 99, generation: 0 } } else { pool[Int(choice) % pool.size] }
+}
+
+fn Run.perform(edit self, step: Step) {
+  before = copy @memory
+  needs_room = match step {
+    :create(length) => @create(length)
+    :delete(choice) => @delete(@pick(choice))
+    :read(choice, offset, count) => @read(@pick(choice), offset, count)
+    :write(choice, offset, count) => @write(@pick(choice), offset, max(count, 0))
+  }
+
+  moved = @check_traffic(before)
+  if needs_room is some(segment) {
+    expect moved == @least_cost(before, segment, @contents[segment].size)
+  } else {
+    expect moved == 0
+  }
+
+  @check_segments()
+  @check_gaps()
+}
+
+// Each step returns the segment that it should have made room for, if any.
+
+fn Run.create(edit self, length: Int) -> Segment? {
+  if length < 0 or length > capacity {
+    expect @memory.create(length) fails :bad_length
+    return none
+  }
+
+  segment = @memory.create(length)
+  expect not @contents.has(segment) and not @deleted.has(segment)
+  @contents[segment] = List.filled(length, u8(0))
+  none
+}
+
+fn Run.delete(edit self, segment: Segment) -> Segment? {
+  if not @contents.has(segment) {
+    expect @memory.delete(segment) fails :no_such_segment
+    return none
+  }
+
+  @memory.delete(segment)
+  _ = @contents.swap_remove(segment)
+  _ = @stored.swap_remove(segment)
+  @deleted.push(segment)
+  none
+}
+
+fn Run.read(edit self, segment: Segment, offset: Int, count: Int) -> Segment? {
+  if @access_fault(segment, offset, count) is some(fault) {
+    expect fault_of(() => { _ = @memory.read(segment, offset, count) }) == fault
+    return none
+  }
+
+  expect @memory.read(segment, offset, count) == @contents[segment][offset..offset + count]
+  if count > 0 { segment } else { none }
+}
+
+fn Run.write(edit self, segment: Segment, offset: Int, count: Int) -> Segment? {
+  var bytes = List<u8>()
+  for _ in 0..count {
+    @last_byte = @last_byte % 255 + 1
+    bytes.push(@last_byte)
+  }
+
+  fault = @access_fault(segment, offset, count)
+  expect fault_of(() => @memory.write(segment, offset, bytes)) == fault
+  if fault is not none { return none }
+  for i, byte in bytes { @contents[segment][offset + i] = byte }
+  if count > 0 { segment } else { none }
+}
+
+fn Run.access_fault(self, segment: Segment, offset: Int, count: Int) -> Fault? {
+  bytes = @contents.get(segment) else return :no_such_segment
+  if offset < 0 or count < 0 or offset + count > bytes.size { return :out_of_bounds }
+  none
+}
+
+fn fault_of(call: fn() fails Fault) -> Fault? {
+  call() catch fault { return fault }
+  none
+}
+
+fn block_of(memory: Memory, segment: Segment) -> Block? {
+  memory.blocks().first_where(block => block.segment == segment)
+}
+
+// Tries the segment at every address. Whatever is in the way there has to be moved.
+fn Run.least_cost(self, before: Memory, segment: Segment, length: Int) -> Int? {
+  if block_of(before, segment) is not none { return 0 }
+  var costs = List<Int>()
+  for base in 0..=capacity - length {
+    in_the_way = before.blocks().filter(block => {
+      block.base < base + length and base < block.base + block.length
+    })
+
+    costs.push(in_the_way.sum(block => Int(block.length)))
+  }
+
+  costs.min()
+}
+
+// Compares the report with what the last step did, and returns the bytes that it slid or sent out.
+fn Run.check_traffic(edit self, before: Memory) -> Int {
+  var expected = before.traffic
+  for block in before.blocks() {
+    if block_of(@memory, block.segment) is some(now) {
+      if now.base != block.base { expected.slid += block.length }
+    } else if @contents.has(block.segment) {
+      expected.swapped_out += block.length
+      @stored[block.segment] = block.length
+    }
+  }
+
+  for block in @memory.blocks() {
+    if block_of(before, block.segment) is none {
+      expected.arrivals += 1
+      expected.swapped_in += (@stored.swap_remove(block.segment) else 0)
+    }
+  }
+
+  expect @memory.traffic == expected
+  expected.slid + expected.swapped_out - before.traffic.slid - before.traffic.swapped_out
+}
+
+fn Run.check_segments(self) {
+  expect @deleted.all(segment => @memory.descriptor(segment) is none)
+  expect @memory.blocks().all(block => @contents.has(block.segment))
+  for segment, bytes in @contents {
+    descriptor = @memory.descriptor(segment) else panic("a segment has been lost")
+    expect descriptor.length == bytes.size
+    if descriptor.is_present() {
+      base = descriptor.base
+      expect block_of(@memory, segment) == Block { segment, base, length: bytes.size }
+      expect @memory.core[base..base + bytes.size] == bytes
+    } else {
+      expect block_of(@memory, segment) is none
+    }
+  }
+}
+
+fn Run.check_gaps(self) {
+  var gaps = Gaps { count: 0, total: 0, largest: 0 }, free_run = 0
+  for at in 0..capacity {
+    owners = @memory.blocks().count(block => block.base <= at < block.base + block.length)
+    expect owners <= 1
+    free_run = if owners == 0 { free_run + 1 } else { 0 }
+    if free_run == 1 { gaps.count += 1 }
+    if free_run > 0 { gaps.total += 1 }
+    gaps.largest = max(gaps.largest, free_run)
+  }
+
+  expect @memory.gaps() == gaps
+}
+
+test "the memory agrees with the model" (steps: List<Step>) {
+  var run = Run {}
+  for step in steps { run.perform(step) }
+}
+
+// Generated steps seldom fill the memory and then break it up, so these keep about eight segments
+// competing for it.
+fn crowded_step(edit rng: random.Rng, segment_count: Size) -> Step {
+  choice = u8(rng.below(256))
+  match rng.below(10) {
+    0..=2 => if segment_count < 8 { :create(rng.below(9)) } else { :delete(choice) }
+    3..=5 => :read(choice, rng.below(3), rng.below(4))
+    else => :write(choice, rng.below(5), rng.below(4))
+  }
+}
+
+test "a crowded memory agrees with the model" {
+  var run = Run {}, rng = random.new(each(1..=8))
+  for _ in 0..2_000 { run.perform(crowded_step(edit rng, run.contents.size)) }
+  expect run.memory.traffic.slid > 0 and run.memory.traffic.swapped_in > 0
+}
