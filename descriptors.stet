@@ -18,12 +18,17 @@ type State = vacant | absent | present
 pub type Descriptor {
   pub readonly base: Size = 0,
   pub readonly length: Size = 0,
+  pub readonly locks: Size = 0,
   generation: u32 = 0,
   state: State = :vacant,
 }
 
 pub fn Descriptor.is_present(self) -> Bool { @state is :present }
 
+pub fn Descriptor.is_locked(self) -> Bool { @locks > 0 }
+
+// Each method that could take a segment's bytes from under a transfer requires that it isn't
+// locked.
 pub type Table { entries: List<Descriptor> = [], vacant_slots: List<u32> = [] }
 
 pub fn Table.new() -> Table { Table {} }
@@ -33,6 +38,8 @@ pub inline fn Table.find(self, segment: Segment) -> Descriptor? {
   entry = try @entries.get(segment.slot)
   if entry.generation == segment.generation and entry.state is not :vacant { entry } else { none }
 }
+
+fn Table.is_unlocked(self, segment: Segment) -> Bool { @find(segment)?.locks == 0 }
 
 // Adds an absent segment. Returns none if all 2^32 slots are used up.
 pub fn Table.add(edit self, length: Size) -> Segment? {
@@ -50,7 +57,7 @@ fn Table.add_slot(edit self) -> u32? {
 }
 
 pub fn Table.remove(edit self, segment: Segment) {
-  require @find(segment) is not none
+  require @is_unlocked(segment)
 
   generation = segment.generation + 1
   @entries[segment.slot] = Descriptor { generation }
@@ -59,7 +66,7 @@ pub fn Table.remove(edit self, segment: Segment) {
 
 // Records that a segment has been brought in or moved.
 pub fn Table.place(edit self, segment: Segment, base: Size) {
-  require @find(segment) is not none
+  require @is_unlocked(segment)
 
   edit entry = @entries[segment.slot]
   entry.base = base
@@ -67,7 +74,19 @@ pub fn Table.place(edit self, segment: Segment, base: Size) {
 }
 
 pub fn Table.mark_absent(edit self, segment: Segment) {
-  require @find(segment) is not none
+  require @is_unlocked(segment)
 
   @entries[segment.slot].state = :absent
+}
+
+pub fn Table.add_lock(edit self, segment: Segment) {
+  require @find(segment) is not none
+
+  @entries[segment.slot].locks += 1
+}
+
+pub fn Table.remove_lock(edit self, segment: Segment) {
+  require @find(segment) is some(found) and found.is_locked()
+
+  @entries[segment.slot].locks -= 1
 }

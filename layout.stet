@@ -5,7 +5,7 @@ import sorted { SortedSet }
 import ./descriptors { Segment }
 
 // The stretch of memory that a present segment takes up.
-pub data Block { segment: Segment, base: Size, length: Size }
+pub data Block { segment: Segment, base: Size, length: Size, is_locked: Bool = false }
 
 pub fn Block.end(self) -> Int { @base + @length }
 
@@ -60,6 +60,8 @@ pub fn Layout.insert(edit self, block: Block) {
 }
 
 pub fn Layout.remove(edit self, at: Size) { @replace(at, at + 1, []) }
+
+pub fn Layout.set_locked(edit self, at: Size, is_locked: Bool) { @blocks[at].is_locked = is_locked }
 
 // Puts new blocks in place of those in first..end. Every change of address comes through here, and
 // panics if it would make two blocks overlap.

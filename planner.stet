@@ -36,10 +36,16 @@ pub fn weigh(layout: Layout, need: Size) -> Candidates {
 
 // Returns the group with the fewest bytes that leaves `need` bytes free, and the lowest if several
 // tie. Adding a block to a group never leaves less room, so one sweep is enough. The group grows at
-// the top, and then sheds blocks from the bottom for as long as it's large enough.
+// the top, and then sheds blocks from the bottom for as long as it's large enough. It starts
+// afresh above each locked block.
 inline fn cheapest_group(layout: Layout, method: Method, need: Size) -> Plan? {
   var best: Plan? = none, first = 0, floor = 0, cost = 0
   for last, block in layout.blocks {
+    if block.is_locked {
+      (first, floor, cost) = (last + 1, block.end(), 0)
+      continue
+    }
+
     cost += block.length
     ceiling = layout.gap_end(last + 1)
     while first <= last {

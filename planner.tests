@@ -29,14 +29,23 @@ test chosen {
   "aabbcc", 2          => "swap_out [a] at 0 for 2"
   "aabbcc", 6          => "swap_out [abc] at 0 for 6"
   "aabbcc", 7          => "no room"
+
+  // A locked segment is passed over, however cheap, and no group reaches across it.
+  "..A..bbb", 4        => "swap_out [b] at 3 for 3"
+  "a.B.c", 3           => "no room"
 }
 
-// Draws every memory of this many bytes. Each byte is free, starts a segment or continues one.
+// Draws every memory of this many bytes. Each byte is free, starts a segment that may be locked,
+// or continues one.
 fn all_drawings(size: Size) -> List<Text> {
   var drawings: List<Text> = [""]
   for at in 0..size {
     drawings = drawings.flat_map(start => {
-      var longer: List<Text> = ["{start}.", "{start}{Char(u8('a' + at))}"]
+      var longer: List<Text> = [
+        "{start}.",
+        "{start}{Char(u8('a' + at))}",
+        "{start}{Char(u8('A' + at))}",
+      ]
       if at > 0 and start[at - 1] != '.' { longer.push("{start}{start[at - 1..]}") }
       longer
     })
@@ -51,6 +60,7 @@ fn least_possible_cost(drawing: Str, need: Size) -> Int? {
   var costs = List<Int>()
   for base in 0..=drawing.size - need {
     room = drawing[base..base + need]
+    if has_lock(room) { continue }
     costs.push(drawing.bytes.count(letter => letter != '.' and room.has(letter)))
   }
 
@@ -62,6 +72,7 @@ fn least_slide_cost(drawing: Str, need: Size) -> Int? {
   var costs = List<Int>()
   for from in 0..drawing.size {
     for to in from..=drawing.size {
+      if has_lock(drawing[from..to]) { continue }
       free = drawing[from..to].count(".")
       if free >= need and not splits_segment(drawing, from) and not splits_segment(drawing, to) {
         costs.push(to - from - free)
@@ -71,6 +82,8 @@ fn least_slide_cost(drawing: Str, need: Size) -> Int? {
 
   costs.min()
 }
+
+fn has_lock(drawing: Str) -> Bool { drawing.bytes.any(letter => letter is 'A'..='Z') }
 
 fn splits_segment(drawing: Str, at: Int) -> Bool {
   0 < at < drawing.size and drawing[at] != '.' and drawing[at] == drawing[at - 1]
@@ -86,7 +99,8 @@ test "in every memory of eight bytes, no way of making room moves less than the 
       if least != 0 {
         slide_cost = least_slide_cost(drawing, need)
         expect candidates.slide?.cost == slide_cost
-        expect (candidates.cheapest()?.method == :slide) == (slide_cost == least)
+        expect (candidates.cheapest()?.method == :slide)
+          == (least is not none and slide_cost == least)
       }
     }
   }

@@ -18,7 +18,7 @@ pub type Method = planner.Method
 
 const word_size = 8
 
-pub type Fault = no_such_segment | out_of_bounds | bad_length | no_room | out_of_numbers
+pub type Fault = no_such_segment | out_of_bounds | bad_length | locked | no_room | out_of_numbers
 
 pub Fault is Shown {
   fn text(self) -> Text {
@@ -26,7 +26,8 @@ pub Fault is Shown {
       :no_such_segment => "the segment has been deleted, or never existed"
       :out_of_bounds => "the offset is outside the segment"
       :bad_length => "a segment's length has to be between 0 and the size of the memory"
-      :no_room => "no gap is large enough"
+      :locked => "the segment is locked for a transfer"
+      :no_room => "locked segments leave no stretch of memory that's long enough"
       :out_of_numbers => "the segment numbers are used up"
     }
   }
@@ -56,6 +57,14 @@ pub data Gaps { count: Int, total: Int, largest: Int }
 // The free bytes outside the largest gap, which no one segment can add to it until something moves.
 pub fn Gaps.stranded(self) -> Int { @total - @largest }
 
+// A lock on a segment, and the physical address that a device may use until it's passed to
+// `unlock`. It can't be copied, so one transfer can't release another's lock.
+pub unique type Transfer {
+  pub readonly segment: Segment,
+  pub readonly base: Size,
+  pub readonly length: Size,
+}
+
 pub type Memory {
   // The physical memory. Gaps still hold whatever was last there.
   pub readonly core: List<u8>,
@@ -81,6 +90,7 @@ pub fn Memory.create(edit self, length: Int) -> Segment fails Fault {
 
 pub fn Memory.delete(edit self, segment: Segment) fails Fault {
   descriptor = @descriptor(segment) else fail :no_such_segment
+  if descriptor.is_locked() { fail :locked }
   if descriptor.is_present() { @layout.remove(@layout.position_of(descriptor.base)) }
   _ = @images.swap_remove(segment)
   @table.remove(segment)
@@ -125,6 +135,44 @@ pub fn Memory.read(edit self, segment: Segment, offset: Int, count: Int) -> List
 pub fn Memory.write(edit self, segment: Segment, offset: Int, bytes: [u8]) fails Fault {
   address = @translate(segment, offset, bytes.size)
   @core[address..address + bytes.size].copy_from(bytes)
+}
+
+// Brings a segment in, and holds it still for a transfer. Several transfers may lock one segment.
+pub fn Memory.lock(edit self, segment: Segment) -> Transfer fails Fault {
+  descriptor = @descriptor(segment) else fail :no_such_segment
+  base = @translate(segment, 0, descriptor.length)
+  @table.add_lock(segment)
+  @show_lock_in_layout(segment)
+  Transfer { segment, base, length: descriptor.length }
+}
+
+pub fn Memory.unlock(edit self, take transfer: Transfer) {
+  require @is_held_for(transfer)
+
+  @table.remove_lock(transfer.segment)
+  @show_lock_in_layout(transfer.segment)
+}
+
+// Returns a transfer's bytes, to read or change in place. As a device would, it finds them by their
+// physical address.
+pub fn Memory.buffer(self, transfer: Transfer) -> edit [u8] {
+  require @is_held_for(transfer)
+
+  @core[transfer.base..transfer.base + transfer.length]
+}
+
+// This is false only for a transfer that came from another memory.
+fn Memory.is_held_for(self, transfer: Transfer) -> Bool {
+  descriptor = @descriptor(transfer.segment) else return false
+  descriptor.is_locked()
+    and descriptor.length == transfer.length
+    and (transfer.length == 0 or descriptor.base == transfer.base)
+}
+
+fn Memory.show_lock_in_layout(edit self, segment: Segment) {
+  if @descriptor(segment) is some(descriptor) and descriptor.is_present() {
+    @layout.set_locked(@layout.position_of(descriptor.base), descriptor.is_locked())
+  }
 }
 
 // Checks that the `count` bytes at `offset` are all inside the segment, brings it in if it's

@@ -137,3 +137,41 @@ test "deleting a segment that's swapped out frees its image" {
   memory.delete(a)
   expect memory.images.is_empty()
 }
+
+test "a transfer's buffer stays put while the segments around it come and go" {
+  var memory = memory_of("..a..bbb")
+  a = memory.named('a')
+  transfer = memory.lock(a)
+  _ = memory.holding("xxxx")
+  expect memory.drawing() == "..axxxx."
+
+  memory.buffer(transfer).copy_from("z")
+  memory.unlock(transfer)
+  expect memory.load(a, 0) == 'z'
+}
+
+test "a segment stays locked until its last transfer ends" {
+  var memory = memory_of(".aa.")
+  a = memory.named('a')
+  (first, second) = (memory.lock(a), memory.lock(a))
+  waiting = memory.create(2)
+
+  memory.unlock(first)
+  expect memory.load(waiting, 0) fails :no_room
+  expect memory.delete(a) fails :locked
+  expect memory.drawing() == ".aa."
+
+  memory.unlock(second)
+  expect memory.load(waiting, 0) == 0
+  expect memory.drawing() == "aa00"
+}
+
+test "an empty segment can be locked, even in a memory with no room" {
+  var memory = Memory.new(0)
+  empty = memory.create(0)
+  transfer = memory.lock(empty)
+  expect memory.buffer(transfer).is_empty()
+  expect memory.delete(empty) fails :locked
+  memory.unlock(transfer)
+  memory.delete(empty)
+}

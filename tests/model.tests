@@ -3,7 +3,7 @@
 // moved, and whether any other way would have moved less.
 
 import random
-import segments { Block, Fault, Gaps, Memory, Segment }
+import segments { Block, Fault, Gaps, Memory, Segment, Transfer }
 
 const capacity = 24
 
@@ -12,12 +12,19 @@ type Length = Int where -1 <= it <= capacity + 1
 type Offset = Int where -1 <= it <= 9
 
 // A u8 picks a segment. Most pick one that exists, and a few pick one that has been deleted.
-type Step = create(Length) | delete(u8) | read(u8, Offset, Offset) | write(u8, Offset, Offset)
+type Step =
+  | create(Length)
+  | delete(u8)
+  | read(u8, Offset, Offset)
+  | write(u8, Offset, Offset)
+  | lock(u8)
+  | unlock(u8)
 
 type Run {
   memory: Memory = Memory.new(capacity),
   contents: Map<Segment, List<u8>> = Map(),
   deleted: List<Segment> = [],
+  transfers: List<Transfer> = [],
   last_byte: u8 = 0,
 
   // For each segment that has been swapped out, how many of its bytes are in the backing store.
@@ -36,6 +43,8 @@ fn Run.perform(edit self, step: Step) {
     :delete(choice) => @delete(@pick(choice))
     :read(choice, offset, count) => @read(@pick(choice), offset, count)
     :write(choice, offset, count) => @write(@pick(choice), offset, max(count, 0))
+    :lock(choice) => @lock(@pick(choice))
+    :unlock(choice) => @unlock(choice)
   }
 
   moved = @check_traffic(before)
@@ -46,6 +55,7 @@ fn Run.perform(edit self, step: Step) {
   }
 
   @check_segments()
+  @check_transfers()
   @check_gaps()
 }
 
@@ -66,6 +76,11 @@ fn Run.create(edit self, length: Int) -> Segment? {
 fn Run.delete(edit self, segment: Segment) -> Segment? {
   if not @contents.has(segment) {
     expect @memory.delete(segment) fails :no_such_segment
+    return none
+  }
+
+  if @is_locked(segment) {
+    expect @memory.delete(segment) fails :locked
     return none
   }
 
@@ -100,10 +115,36 @@ fn Run.write(edit self, segment: Segment, offset: Int, count: Int) -> Segment? {
   if count > 0 { segment } else { none }
 }
 
+fn Run.lock(edit self, segment: Segment) -> Segment? {
+  length = @contents.get(segment)?.size else 0
+  if @access_fault(segment, 0, length) is some(fault) {
+    expect fault_of(() => { _ = @memory.lock(segment) }) == fault
+    return none
+  }
+
+  @transfers.push(@memory.lock(segment))
+  if length > 0 { segment } else { none }
+}
+
+// The device fills its buffer just before the transfer ends.
+fn Run.unlock(edit self, choice: u8) -> Segment? {
+  if @transfers.is_empty() { return none }
+  transfer = @transfers.remove(Int(choice) % @transfers.size)
+  @memory.buffer(transfer).fill(choice)
+  @contents[transfer.segment].fill(choice)
+  @memory.unlock(transfer)
+  none
+}
+
 fn Run.access_fault(self, segment: Segment, offset: Int, count: Int) -> Fault? {
   bytes = @contents.get(segment) else return :no_such_segment
   if offset < 0 or count < 0 or offset + count > bytes.size { return :out_of_bounds }
+  if count > 0 and @least_cost(@memory, segment, bytes.size) is none { return :no_room }
   none
+}
+
+fn Run.is_locked(self, segment: Segment) -> Bool {
+  @transfers.any(transfer => transfer.segment == segment)
 }
 
 fn fault_of(call: fn() fails Fault) -> Fault? {
@@ -124,6 +165,7 @@ fn Run.least_cost(self, before: Memory, segment: Segment, length: Int) -> Int? {
       block.base < base + length and base < block.base + block.length
     })
 
+    if in_the_way.any(block => @is_locked(block.segment)) { continue }
     costs.push(in_the_way.sum(block => Int(block.length)))
   }
 
@@ -161,11 +203,19 @@ fn Run.check_segments(self) {
     expect descriptor.length == bytes.size
     if descriptor.is_present() {
       base = descriptor.base
-      expect block_of(@memory, segment) == Block { segment, base, length: bytes.size }
+      is_locked = @is_locked(segment)
+      expect block_of(@memory, segment) == Block { segment, base, length: bytes.size, is_locked }
       expect @memory.core[base..base + bytes.size] == bytes
     } else {
       expect block_of(@memory, segment) is none
     }
+  }
+}
+
+fn Run.check_transfers(self) {
+  for transfer in @transfers {
+    expect @memory.buffer(transfer) == @contents[transfer.segment]
+    expect transfer.length == 0 or block_of(@memory, transfer.segment)?.base == transfer.base
   }
 }
 
@@ -190,17 +240,18 @@ test "the memory agrees with the model" (steps: List<Step>) {
 
 // Generated steps seldom fill the memory and then break it up, so these keep about eight segments
 // competing for it.
-fn crowded_step(edit rng: random.Rng, segment_count: Size) -> Step {
+fn crowded_step(edit rng: random.Rng, run: Run) -> Step {
   choice = u8(rng.below(256))
   match rng.below(10) {
-    0..=2 => if segment_count < 8 { :create(rng.below(9)) } else { :delete(choice) }
+    0..=2 => if run.contents.size < 8 { :create(rng.below(9)) } else { :delete(choice) }
     3..=5 => :read(choice, rng.below(3), rng.below(4))
+    6 => if rng.below(4) > run.transfers.size { :lock(choice) } else { :unlock(choice) }
     else => :write(choice, rng.below(5), rng.below(4))
   }
 }
 
 test "a crowded memory agrees with the model" {
   var run = Run {}, rng = random.new(each(1..=8))
-  for _ in 0..2_000 { run.perform(crowded_step(edit rng, run.contents.size)) }
+  for _ in 0..2_000 { run.perform(crowded_step(edit rng, run)) }
   expect run.memory.traffic.slid > 0 and run.memory.traffic.swapped_in > 0
 }
