@@ -79,6 +79,12 @@ pub fn Table.mark_absent(edit self, segment: Segment) {
   @entries[segment.slot].state = :absent
 }
 
+pub fn Table.set_length(edit self, segment: Segment, length: Size) {
+  require @is_unlocked(segment)
+
+  @entries[segment.slot].length = length
+}
+
 pub fn Table.add_lock(edit self, segment: Segment) {
   require @find(segment) is not none
 

@@ -1,13 +1,13 @@
 // Decides how to make room for a segment. It only reads the layout, and moves nothing itself.
 
-import ./layout { Layout }
+import ./layout { Block, Layout }
 
 // A plan uses a gap as it is, slides a group of neighbors together, or swaps such a group out.
 pub type Method = fit | slide | swap_out
 
-// The group is the blocks in first..end, which for a fit is empty. The segment ends up at `base`.
-// The cost is the number of bytes that the plan moves.
-pub data Plan { method: Method, first: Size, end: Size, base: Int, cost: Int }
+// The group is the blocks in first..end, which for a fit is empty. In a slide, those before `split`
+// go down and the rest go up. The segment ends up at `base`, and the plan moves `cost` bytes.
+pub data Plan { method: Method, first: Size, split: Size, end: Size, base: Int, cost: Int }
 
 // The cheapest plan of each method. Where a gap fits, no group is looked for.
 pub data Candidates { fit: Plan? = none, slide: Plan? = none, swap_out: Plan? = none }
@@ -24,14 +24,65 @@ fn cheaper(preferred: Plan?, other: Plan?) -> Plan? {
 // Finds the ways to make room for an absent segment of `need` bytes.
 pub fn weigh(layout: Layout, need: Size) -> Candidates {
   if layout.best_fit(need) is some(gap) {
-    base = layout.gap_start(gap)
-    return Candidates { fit: Plan { method: :fit, first: gap, end: gap, base, cost: 0 } }
+    return Candidates { fit: fit_in(gap, layout.gap_start(gap)) }
   }
 
   Candidates {
     slide: if layout.free >= need { cheapest_group(layout, :slide, need) } else { none },
     swap_out: cheapest_group(layout, :swap_out, need),
   }
+}
+
+// Finds the ways to give a present segment `need` bytes, in a layout that its block has been taken
+// out of. It can stay where it is and push away the neighbors above it, or move as well.
+pub fn weigh_growth(layout: Layout, grower: Block, need: Size) -> Candidates {
+  gap = layout.position_of(grower.base)
+  if layout.gap_end(gap) - grower.base >= need {
+    return Candidates { fit: fit_in(gap, grower.base) }
+  }
+
+  elsewhere = weigh(layout, need)
+  Candidates {
+    fit: with_move(layout, grower, elsewhere.fit),
+    slide: cheaper(
+      group_above(layout, grower, :slide, need),
+      with_move(layout, grower, elsewhere.slide),
+    ),
+    swap_out: cheaper(
+      group_above(layout, grower, :swap_out, need),
+      with_move(layout, grower, elsewhere.swap_out),
+    ),
+  }
+}
+
+fn fit_in(gap: Size, base: Int) -> Plan {
+  Plan { method: :fit, first: gap, split: gap, end: gap, base, cost: 0 }
+}
+
+// Adapts a plan to a segment that's already present. Its bytes have to be copied too, and until
+// they are, its neighbors must slide away from them and not over them.
+fn with_move(layout: Layout, grower: Block, candidate: Plan?) -> Plan? {
+  plan = try candidate
+  split = layout.position_of(grower.base).clamp(plan.first, plan.end)
+  going_up = layout.blocks[split..plan.end].sum(block => Int(block.length))
+  base = plan.base - bytes_that_stay(plan.method, going_up)
+  Plan { ..plan, split, base, cost: plan.cost + grower.length }
+}
+
+// Returns the smallest group just above a segment that lets it grow without moving.
+fn group_above(layout: Layout, grower: Block, method: Method, need: Size) -> Plan? {
+  first = layout.position_of(grower.base)
+  var cost = 0
+  for last in first..layout.blocks.size {
+    block = layout.blocks[last]
+    if block.is_locked { break }
+    cost += block.length
+    if layout.gap_end(last + 1) - bytes_that_stay(method, cost) - grower.base >= need {
+      return Plan { method, first, split: first, end: last + 1, base: grower.base, cost }
+    }
+  }
+
+  none
 }
 
 // Returns the group with the fewest bytes that leaves `need` bytes free, and the lowest if several
@@ -51,7 +102,7 @@ inline fn cheapest_group(layout: Layout, method: Method, need: Size) -> Plan? {
     while first <= last {
       base = floor + bytes_that_stay(method, cost)
       if ceiling - base < need { break }
-      best = cheaper(best, Plan { method, first, end: last + 1, base, cost })
+      best = cheaper(best, Plan { method, first, split: last + 1, end: last + 1, base, cost })
 
       shed = layout.blocks[first]
       cost -= shed.length

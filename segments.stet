@@ -33,9 +33,16 @@ pub Fault is Shown {
   }
 }
 
-// How room was found for a segment. Each cost is the bytes that the cheapest plan of that kind
-// would move. It's none if there's no such plan, or if a gap fit and so none was looked for.
-pub data Decision { segment: Segment, method: Method, slide_cost: Int?, swap_cost: Int? }
+// How room was found for a segment. A cost is a number of bytes to move.
+pub data Decision {
+  segment: Segment,
+  method: Method,
+  cost: Int,
+
+  // The cheapest plan of each kind that was weighed, if any. None are weighed if a gap is free.
+  slide_cost: Int?,
+  swap_cost: Int?,
+}
 
 // The work that a memory has done since it was made.
 pub data Traffic {
@@ -94,6 +101,24 @@ pub fn Memory.delete(edit self, segment: Segment) fails Fault {
   if descriptor.is_present() { @layout.remove(@layout.position_of(descriptor.base)) }
   _ = @images.swap_remove(segment)
   @table.remove(segment)
+}
+
+// Changes a segment's length, and keeps the bytes that are still inside it. New bytes are zeros. A
+// present segment gets its room at once, and an absent one when it's next touched.
+pub fn Memory.resize(edit self, segment: Segment, length: Int) fails Fault {
+  descriptor = @descriptor(segment) else fail :no_such_segment
+  if not 0 <= length <= @core.size { fail :bad_length }
+  if descriptor.is_locked() { fail :locked }
+
+  if not descriptor.is_present() {
+    if edit @images.get(segment) is some(image) { image.truncate(length) }
+  } else if length > descriptor.length {
+    @grow(@layout.position_of(descriptor.base), length)
+  } else {
+    @shrink(@layout.position_of(descriptor.base), length)
+  }
+
+  @table.set_length(segment, length)
 }
 
 // Returns a copy of a segment's descriptor, without touching the segment.
@@ -206,10 +231,36 @@ fn Memory.bring_in(edit self, segment: Segment, length: Size) -> Size fails Faul
   block.base
 }
 
+fn Memory.grow(edit self, at: Size, length: Size) fails Fault {
+  block = @layout.blocks[at]
+  @layout.remove(at)
+  candidates = planner.weigh_growth(@layout, block, length)
+  plan = candidates.cheapest() else {
+    @layout.insert(block)
+    fail :no_room
+  }
+
+  @make_room(plan)
+  moved = @move_block(block, plan.base)
+  @settle(Block { ..moved, length }, block.length)
+  @last_decision = decision(block.segment, plan, candidates)
+}
+
+fn Memory.shrink(edit self, at: Size, length: Size) {
+  block = @layout.blocks[at]
+  if length > 0 {
+    @layout.replace(at, at + 1, [Block { ..block, length }])
+  } else {
+    @layout.remove(at)
+    @table.mark_absent(block.segment)
+  }
+}
+
 fn decision(segment: Segment, plan: Plan, candidates: Candidates) -> Decision {
   Decision {
     segment,
     method: plan.method,
+    cost: plan.cost,
     slide_cost: candidates.slide?.cost,
     swap_cost: candidates.swap_out?.cost,
   }
@@ -226,7 +277,10 @@ fn Memory.settle(edit self, block: Block, filled: Size) {
 fn Memory.make_room(edit self, plan: Plan) {
   match plan.method {
     :fit => {}
-    :slide => @slide_down(plan.first, plan.end)
+    :slide => {
+      @slide_down(plan.first, plan.split)
+      @slide_up(plan.split, plan.end)
+    }
     :swap_out => @swap_out_group(plan.first, plan.end)
   }
 }
@@ -237,6 +291,17 @@ fn Memory.slide_down(edit self, first: Size, end: Size) {
   for edit block in group {
     block = @move_block(block, floor)
     floor = block.end()
+  }
+
+  @layout.replace(first, end, group)
+}
+
+// Packs the blocks in first..end against whatever is above them.
+fn Memory.slide_up(edit self, first: Size, end: Size) {
+  var group = copy @layout.blocks[first..end], ceiling = @layout.gap_end(end)
+  for edit block in reverse group {
+    block = @move_block(block, ceiling - block.length)
+    ceiling = block.base
   }
 
   @layout.replace(first, end, group)

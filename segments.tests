@@ -112,7 +112,8 @@ test "neighbors slide together when a swap would be no cheaper" {
 
   segment = memory.holding("xxx")
   expect memory.drawing() == "aaaabxxxc..dddd"
-  expect memory.last_decision == Decision { segment, method: :slide, slide_cost: 1, swap_cost: 1 }
+  expect memory.last_decision
+    == Decision { segment, method: :slide, cost: 1, slide_cost: 1, swap_cost: 1 }
   expect memory.traffic.slid == 1 and memory.traffic.bytes_moved() == 1
   expect memory.gaps().stranded() == 0
 }
@@ -123,7 +124,7 @@ test "a group is swapped out when that moves less, and comes back as it was" {
   segment = memory.holding("xxxxxx")
   expect memory.drawing() == "..aaaaaxxxxxxddddd."
   expect memory.last_decision
-    == Decision { segment, method: :swap_out, slide_cost: 13, swap_cost: 3 }
+    == Decision { segment, method: :swap_out, cost: 3, slide_cost: 13, swap_cost: 3 }
 
   expect memory.read(c, 0, 2) == "cc".bytes and memory.load(b, 0) == 'b'
   expect memory.drawing() == "ccaaaaaxxxxxxdddddb"
@@ -174,4 +175,48 @@ test "an empty segment can be locked, even in a memory with no room" {
   expect memory.delete(empty) fails :locked
   memory.unlock(transfer)
   memory.delete(empty)
+}
+
+// Resizes segment g, and describes the memory afterward and the bytes that were moved.
+fn resized(drawing: Str, length: Int) -> Text {
+  var memory = memory_of(drawing)
+  memory.resize(memory.named('g'), length)
+  "{memory.drawing()} {memory.traffic.bytes_moved()}"
+}
+
+test resized {
+  "ggga", 1        => "g..a 0"
+  "ggga", 0        => "...a 0"
+  ".gg..a", 4      => ".gg00a 0"
+
+  // It pushes a smaller neighbor up, or out.
+  "ggga..", 4      => "ggg0.a 1"
+  "gggab", 4       => "ggg0b 1"
+
+  // It moves itself if its neighbor is larger.
+  "gaaa..", 2      => ".aaag0 1"
+  ".ggaaa", 3      => "gg0aaa 2"
+
+  // It moves, and its neighbor slides away from it and not over it.
+  "...ga..bbbb", 6 => "g00000abbbb 2"
+  "..ag...bbbb", 6 => "ag00000bbbb 2"
+}
+
+test "a growth that locks leave no room for changes nothing" {
+  var memory = memory_of(".gga..")
+  g = memory.named('g')
+  transfer = memory.lock(memory.named('a'))
+  expect memory.resize(g, 4) fails :no_room
+  expect memory.resize(transfer.segment, 2) fails :locked
+  expect memory.drawing() == ".gga.." and memory.descriptor(g)?.length == 2
+}
+
+test "bytes that were cut off don't come back when a segment grows again" {
+  var memory = memory_of("gggg")
+  g = memory.named('g')
+  if each(true, false) { _ = memory.holding("xxxx") }
+  memory.resize(g, 1)
+  expect memory.load(g, 1) fails :out_of_bounds
+  memory.resize(g, 3)
+  expect memory.read(g, 0, 3) == ['g', 0, 0]
 }

@@ -17,6 +17,7 @@ type Step =
   | delete(u8)
   | read(u8, Offset, Offset)
   | write(u8, Offset, Offset)
+  | resize(u8, Length)
   | lock(u8)
   | unlock(u8)
 
@@ -43,6 +44,7 @@ fn Run.perform(edit self, step: Step) {
     :delete(choice) => @delete(@pick(choice))
     :read(choice, offset, count) => @read(@pick(choice), offset, count)
     :write(choice, offset, count) => @write(@pick(choice), offset, max(count, 0))
+    :resize(choice, length) => @resize(@pick(choice), length)
     :lock(choice) => @lock(@pick(choice))
     :unlock(choice) => @unlock(choice)
   }
@@ -50,6 +52,7 @@ fn Run.perform(edit self, step: Step) {
   moved = @check_traffic(before)
   if needs_room is some(segment) {
     expect moved == @least_cost(before, segment, @contents[segment].size)
+    if moved > 0 { expect @memory.last_decision?.cost == moved }
   } else {
     expect moved == 0
   }
@@ -115,6 +118,28 @@ fn Run.write(edit self, segment: Segment, offset: Int, count: Int) -> Segment? {
   if count > 0 { segment } else { none }
 }
 
+fn Run.resize(edit self, segment: Segment, length: Int) -> Segment? {
+  is_present = block_of(@memory, segment) is not none
+  fault: Fault? = if not @contents.has(segment) {
+    :no_such_segment
+  } else if length < 0 or length > capacity {
+    :bad_length
+  } else if @is_locked(segment) {
+    :locked
+  } else if is_present and @least_cost(@memory, segment, length) is none {
+    :no_room
+  } else {
+    none
+  }
+
+  expect fault_of(() => @memory.resize(segment, length)) == fault
+  if fault is not none { return none }
+  @contents[segment].truncate(length)
+  @contents[segment].grow_to(length, 0)
+  if edit @stored.get(segment) is some(stored) { stored = min(stored, length) }
+  if is_present and length > 0 { segment } else { none }
+}
+
 fn Run.lock(edit self, segment: Segment) -> Segment? {
   length = @contents.get(segment)?.size else 0
   if @access_fault(segment, 0, length) is some(fault) {
@@ -156,17 +181,19 @@ fn block_of(memory: Memory, segment: Segment) -> Block? {
   memory.blocks().first_where(block => block.segment == segment)
 }
 
-// Tries the segment at every address. Whatever is in the way there has to be moved.
+// Tries the segment at every address. Whatever is in the way there has to be moved, and so do the
+// segment's own bytes, if it's present somewhere else.
 fn Run.least_cost(self, before: Memory, segment: Segment, length: Int) -> Int? {
-  if block_of(before, segment) is not none { return 0 }
+  own = block_of(before, segment)
   var costs = List<Int>()
   for base in 0..=capacity - length {
     in_the_way = before.blocks().filter(block => {
-      block.base < base + length and base < block.base + block.length
+      block.segment != segment and block.base < base + length and base < block.base + block.length
     })
 
     if in_the_way.any(block => @is_locked(block.segment)) { continue }
-    costs.push(in_the_way.sum(block => Int(block.length)))
+    own_cost = if own is some(block) and block.base != base { block.length } else { 0 }
+    costs.push(own_cost + in_the_way.sum(block => Int(block.length)))
   }
 
   costs.min()
@@ -178,7 +205,7 @@ fn Run.check_traffic(edit self, before: Memory) -> Int {
   for block in before.blocks() {
     if block_of(@memory, block.segment) is some(now) {
       if now.base != block.base { expected.slid += block.length }
-    } else if @contents.has(block.segment) {
+    } else if @contents.get(block.segment) is some(bytes) and not bytes.is_empty() {
       expected.swapped_out += block.length
       @stored[block.segment] = block.length
     }
@@ -242,10 +269,11 @@ test "the memory agrees with the model" (steps: List<Step>) {
 // competing for it.
 fn crowded_step(edit rng: random.Rng, run: Run) -> Step {
   choice = u8(rng.below(256))
-  match rng.below(10) {
+  match rng.below(12) {
     0..=2 => if run.contents.size < 8 { :create(rng.below(9)) } else { :delete(choice) }
     3..=5 => :read(choice, rng.below(3), rng.below(4))
     6 => if rng.below(4) > run.transfers.size { :lock(choice) } else { :unlock(choice) }
+    7..=8 => :resize(choice, rng.below(11))
     else => :write(choice, rng.below(5), rng.below(4))
   }
 }
