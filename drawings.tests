@@ -18,3 +18,22 @@ pub fn layout_of(drawing: Str) -> Layout {
 
   layout
 }
+
+// Draws every memory of this many bytes. Each byte is free, starts a segment that may be locked,
+// or continues one.
+pub fn all_drawings(size: Size) -> List<Text> {
+  var drawings: List<Text> = [""]
+  for at in 0..size {
+    drawings = drawings.flat_map(start => {
+      var longer: List<Text> = [
+        "{start}.",
+        "{start}{Char(u8('a' + at))}",
+        "{start}{Char(u8('A' + at))}",
+      ]
+      if at > 0 and start[at - 1] != '.' { longer.push("{start}{start[at - 1..]}") }
+      longer
+    })
+  }
+
+  drawings
+}

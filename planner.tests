@@ -1,4 +1,4 @@
-import ./drawings { layout_of }
+import ./drawings { all_drawings, layout_of }
 
 // Describes the chosen plan as its method, the letters of its group, its base and its cost.
 fn chosen(drawing: Str, need: Size) -> Text {
@@ -33,25 +33,6 @@ test chosen {
   // A locked segment is passed over, however cheap, and no group reaches across it.
   "..A..bbb", 4        => "swap_out [b] at 3 for 3"
   "a.B.c", 3           => "no room"
-}
-
-// Draws every memory of this many bytes. Each byte is free, starts a segment that may be locked,
-// or continues one.
-fn all_drawings(size: Size) -> List<Text> {
-  var drawings: List<Text> = [""]
-  for at in 0..size {
-    drawings = drawings.flat_map(start => {
-      var longer: List<Text> = [
-        "{start}.",
-        "{start}{Char(u8('a' + at))}",
-        "{start}{Char(u8('A' + at))}",
-      ]
-      if at > 0 and start[at - 1] != '.' { longer.push("{start}{start[at - 1..]}") }
-      longer
-    })
-  }
-
-  drawings
 }
 
 // Whatever a plan does, it has to move all of each segment that has a byte where the room is made.

@@ -4,6 +4,7 @@
 
 import random
 import segments { Block, Fault, Gaps, Memory, Segment, Transfer }
+import ../drawings { all_drawings }
 
 const capacity = 24
 
@@ -65,7 +66,7 @@ fn Run.perform(edit self, step: Step) {
 // Each step returns the segment that it should have made room for, if any.
 
 fn Run.create(edit self, length: Int) -> Segment? {
-  if length < 0 or length > capacity {
+  if length < 0 or length > @memory.core.size {
     expect @memory.create(length) fails :bad_length
     return none
   }
@@ -122,7 +123,7 @@ fn Run.resize(edit self, segment: Segment, length: Int) -> Segment? {
   is_present = block_of(@memory, segment) is not none
   fault: Fault? = if not @contents.has(segment) {
     :no_such_segment
-  } else if length < 0 or length > capacity {
+  } else if length < 0 or length > @memory.core.size {
     :bad_length
   } else if @is_locked(segment) {
     :locked
@@ -186,7 +187,7 @@ fn block_of(memory: Memory, segment: Segment) -> Block? {
 fn Run.least_cost(self, before: Memory, segment: Segment, length: Int) -> Int? {
   own = block_of(before, segment)
   var costs = List<Int>()
-  for base in 0..=capacity - length {
+  for base in 0..=before.core.size - length {
     in_the_way = before.blocks().filter(block => {
       block.segment != segment and block.base < base + length and base < block.base + block.length
     })
@@ -248,7 +249,7 @@ fn Run.check_transfers(self) {
 
 fn Run.check_gaps(self) {
   var gaps = Gaps { count: 0, total: 0, largest: 0 }, free_run = 0
-  for at in 0..capacity {
+  for at in 0..@memory.core.size {
     owners = @memory.blocks().count(block => block.base <= at < block.base + block.length)
     expect owners <= 1
     free_run = if owners == 0 { free_run + 1 } else { 0 }
@@ -282,4 +283,32 @@ test "a crowded memory agrees with the model" {
   var run = Run {}, rng = random.new(each(1..=8))
   for _ in 0..2_000 { run.perform(crowded_step(edit rng, run)) }
   expect run.memory.traffic.slid > 0 and run.memory.traffic.swapped_in > 0
+}
+
+// Sets up the memory in a drawing, with different bytes in each segment.
+fn run_from(drawing: Str) -> Run {
+  var run = Run { memory: Memory.new(drawing.size) }, fillers = List<Segment>()
+  for letters in drawing.bytes.chunks_by(letter => letter) {
+    _ = run.create(letters.size)
+    segment = run.contents.keys().last() else panic("one was just made")
+    _ = run.write(segment, 0, letters.size)
+    if letters[0] == '.' { fillers.push(segment) }
+    if letters[0] is 'A'..='Z' { _ = run.lock(segment) }
+  }
+
+  for filler in fillers { _ = run.delete(filler) }
+  run
+}
+
+// Some plans are rare in a random run, such as one that slides neighbors away on both sides.
+test "every growth in every memory of seven bytes agrees with the model" {
+  for drawing in all_drawings(7) {
+    for choice, block in run_from(drawing).memory.blocks() {
+      if block.is_locked { continue }
+      for length in block.length + 1..=7 {
+        var run = run_from(drawing)
+        run.perform(:resize(u8(choice), length))
+      }
+    }
+  }
 }
