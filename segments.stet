@@ -121,6 +121,28 @@ pub fn Memory.resize(edit self, segment: Segment, length: Int) fails Fault {
   @table.set_length(segment, length)
 }
 
+// Sends a segment to the backing store now, if it's present. It comes back when it's next touched.
+pub fn Memory.swap_out(edit self, segment: Segment) fails Fault {
+  descriptor = @descriptor(segment) else fail :no_such_segment
+  if descriptor.is_locked() { fail :locked }
+  if descriptor.is_present() {
+    at = @layout.position_of(descriptor.base)
+    @swap_out_group(at, at + 1)
+  }
+}
+
+// Slides each segment that isn't locked as far down as it will go. No access needs this, but it
+// shows what it costs to close every gap.
+pub fn Memory.compact(edit self) {
+  var first = 0
+  for at in 0..=@layout.blocks.size {
+    if at == @layout.blocks.size or @layout.blocks[at].is_locked {
+      @slide_down(first, at)
+      first = at + 1
+    }
+  }
+}
+
 // Returns a copy of a segment's descriptor, without touching the segment.
 pub inline fn Memory.descriptor(self, segment: Segment) -> Descriptor? { @table.find(segment) }
 

@@ -220,3 +220,24 @@ test "bytes that were cut off don't come back when a segment grows again" {
   memory.resize(g, 3)
   expect memory.read(g, 0, 3) == ['g', 0, 0]
 }
+
+test "compacting closes every gap but those below a locked segment" {
+  var memory = memory_of("aa.b..c.dd.e.")
+  transfer = memory.lock(memory.named('c'))
+  memory.compact()
+  expect memory.drawing() == "aab...cdde..." and memory.traffic.slid == 4
+  expect memory.gaps().stranded() == 3
+
+  memory.unlock(transfer)
+  memory.compact()
+  expect memory.drawing() == "aabcdde......" and memory.gaps().stranded() == 0
+}
+
+test "a segment that's swapped out by hand comes back when it's touched" {
+  var memory = memory_of("..aab")
+  a = memory.named('a')
+  memory.swap_out(a)
+  memory.swap_out(a)
+  expect memory.drawing() == "....b" and memory.traffic.swapped_out == 2
+  expect memory.load(a, 1) == 'a' and memory.drawing() == "aa..b"
+}

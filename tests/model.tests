@@ -19,6 +19,8 @@ type Step =
   | read(u8, Offset, Offset)
   | write(u8, Offset, Offset)
   | resize(u8, Length)
+  | swap_out(u8)
+  | compact
   | lock(u8)
   | unlock(u8)
 
@@ -46,6 +48,8 @@ fn Run.perform(edit self, step: Step) {
     :read(choice, offset, count) => @read(@pick(choice), offset, count)
     :write(choice, offset, count) => @write(@pick(choice), offset, max(count, 0))
     :resize(choice, length) => @resize(@pick(choice), length)
+    :swap_out(choice) => @swap_out(@pick(choice))
+    :compact => @compact()
     :lock(choice) => @lock(@pick(choice))
     :unlock(choice) => @unlock(choice)
   }
@@ -54,7 +58,7 @@ fn Run.perform(edit self, step: Step) {
   if needs_room is some(segment) {
     expect moved == @least_cost(before, segment, @contents[segment].size)
     if moved > 0 { expect @memory.last_decision?.cost == moved }
-  } else {
+  } else if step is not :swap_out(_) | :compact {
     expect moved == 0
   }
 
@@ -139,6 +143,34 @@ fn Run.resize(edit self, segment: Segment, length: Int) -> Segment? {
   @contents[segment].grow_to(length, 0)
   if edit @stored.get(segment) is some(stored) { stored = min(stored, length) }
   if is_present and length > 0 { segment } else { none }
+}
+
+fn Run.swap_out(edit self, segment: Segment) -> Segment? {
+  if not @contents.has(segment) {
+    expect @memory.swap_out(segment) fails :no_such_segment
+  } else if @is_locked(segment) {
+    expect @memory.swap_out(segment) fails :locked
+  } else {
+    others = @memory.blocks().filter(block => block.segment != segment)
+    @memory.swap_out(segment)
+    expect @memory.blocks() == others
+  }
+
+  none
+}
+
+fn Run.compact(edit self) -> Segment? {
+  order = @memory.blocks().map(block => block.segment)
+  @memory.compact()
+  expect @memory.blocks().map(block => block.segment) == order
+
+  var floor = 0
+  for block in @memory.blocks() {
+    expect block.base == floor or @is_locked(block.segment)
+    floor = block.base + block.length
+  }
+
+  none
 }
 
 fn Run.lock(edit self, segment: Segment) -> Segment? {
@@ -270,11 +302,12 @@ test "the memory agrees with the model" (steps: List<Step>) {
 // competing for it.
 fn crowded_step(edit rng: random.Rng, run: Run) -> Step {
   choice = u8(rng.below(256))
-  match rng.below(12) {
+  match rng.below(14) {
     0..=2 => if run.contents.size < 8 { :create(rng.below(9)) } else { :delete(choice) }
     3..=5 => :read(choice, rng.below(3), rng.below(4))
     6 => if rng.below(4) > run.transfers.size { :lock(choice) } else { :unlock(choice) }
     7..=8 => :resize(choice, rng.below(11))
+    9 => if rng.below(4) == 0 { :compact } else { :swap_out(choice) }
     else => :write(choice, rng.below(5), rng.below(4))
   }
 }
