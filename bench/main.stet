@@ -1,0 +1,50 @@
+// Times ordinary accesses, and accesses that have to make room, in small and large memories.
+
+import random
+import segments { Memory, Segment }
+
+const mean_length = 1024
+const accesses = 50_000_000
+const arrivals = 5_000
+
+// Creates and touches segments whose lengths add up to about `total`.
+fn populate(edit memory: Memory, edit rng: random.Rng, total: Int) -> List<Segment> {
+  var made = List<Segment>()
+  for _ in 0..total / mean_length {
+    segment = memory.create(mean_length / 2 + rng.below(mean_length))
+    memory.store(segment, 0, 1)
+    made.push(segment)
+  }
+
+  made
+}
+
+fn time_each(count: Int, start: MonotonicTime) -> Text {
+  "{(1e9 * (Clock.monotonic() - start).float_seconds() / F64(count)).to_fixed(1)} ns"
+}
+
+fn measure(capacity: Size) {
+  var memory = Memory.new(capacity), rng = random.new(1), start = Clock.monotonic()
+  var made = populate(edit memory, edit rng, capacity * 9 / 10)
+  Console.print("{capacity >> 20} MiB, with {made.size} segments present")
+  Console.print("  creating and fitting one: {time_each(made.size, start)}")
+
+  addresses = List.filled_by(1000, _ => (made[rng.below(made.size)], rng.below(mean_length / 2)))
+  var sum = 0
+  start = Clock.monotonic()
+  for _ in 0..accesses / addresses.size {
+    for (segment, offset) in addresses { sum += memory.load(segment, offset) }
+  }
+
+  Console.print("  an ordinary load: {time_each(accesses, start)} (sum {sum})")
+
+  // Once the memory is full, each new segment needs a plan.
+  while memory.traffic.swapped_out == 0 { _ = populate(edit memory, edit rng, mean_length) }
+  start = Clock.monotonic()
+  _ = populate(edit memory, edit rng, arrivals * mean_length)
+  Console.print("  bringing one into a full memory: {time_each(arrivals, start)}")
+}
+
+fn main() {
+  for capacity in [1 << 20, 16 << 20, 128 << 20] { measure(capacity) }
+}
