@@ -6,7 +6,6 @@
 
 pub module
 
-import hint
 import ./descriptors { Table }
 import ./layout { Layout }
 import ./planner { Candidates, Plan }
@@ -237,7 +236,6 @@ inline fn Memory.translate(edit self, segment: Segment, offset: Int, count: Int)
 
 // Makes an absent segment present, and returns its base.
 fn Memory.bring_in(edit self, segment: Segment, length: Size) -> Size fails Fault {
-  hint.no_inline()
   candidates = planner.weigh(@layout, length)
   plan = candidates.cheapest() else fail :no_room
   @make_room(plan)
