@@ -30,6 +30,12 @@ pub fn Descriptor.is_locked(self) -> Bool { @locks > 0 }
 // Each method that could take a segment's bytes from under a transfer requires that it isn't
 // locked.
 pub type Table { entries: List<Descriptor> = [], vacant_slots: List<u32> = [] }
+  claim every slot in @vacant_slots { slot < @entries.size and @entries[slot].state is :vacant }
+  claim every j in 0..@vacant_slots.size {
+    every i in 0..j { @vacant_slots[i] != @vacant_slots[j] }
+  }
+  claim every method { @keeps_deleted(old self) }
+  claim every method except [remove_lock] { @keeps_locked(old self) }
 
 pub fn Table.new() -> Table { Table {} }
 
@@ -95,4 +101,28 @@ pub fn Table.remove_lock(edit self, segment: Segment) {
   require @find(segment) is some(found) and found.is_locked()
 
   @entries[segment.slot].locks -= 1
+}
+
+// Whether a number's slot has moved on to a later generation.
+pub spec fn Table.is_deleted(self, segment: Segment) -> Bool {
+  segment.slot < @entries.size and segment.generation < @entries[segment.slot].generation
+}
+
+pub spec fn Table.keeps_deleted(self, earlier: Table) -> Bool {
+  every segment: Segment {
+    if earlier.is_deleted(segment) { @is_deleted(segment) }
+  }
+}
+
+// Each segment that was locked is where it was and as long as it was, and has lost no lock.
+pub spec fn Table.keeps_locked(self, earlier: Table) -> Bool {
+  every segment: Segment {
+    if earlier.find(segment) is some(was) and was.is_locked() {
+      @find(segment) is some(now) and now.is_in_place_of(was) and now.locks >= was.locks
+    }
+  }
+}
+
+pub spec fn Descriptor.is_in_place_of(self, other: Descriptor) -> Bool {
+  @base == other.base and @length == other.length and @is_present() == other.is_present()
 }

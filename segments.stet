@@ -83,6 +83,9 @@ pub type Memory {
   // The backing store. It has the bytes of each absent segment that has ever been touched.
   images: Map<Segment, List<u8>> = Map(),
 }
+  // These cover each method that's added later too. `buffer` only lends a part of the core.
+  claim every method except [buffer] { @table.keeps_deleted(old @table) }
+  claim every method except [buffer, unlock] { @table.keeps_locked(old @table) }
 
 pub fn Memory.new(capacity: Size) -> Memory {
   Memory { core: List.filled(capacity, u8(0)), layout: Layout.new(capacity) }
@@ -90,11 +93,19 @@ pub fn Memory.new(capacity: Size) -> Memory {
 
 // Makes a segment of zeros. It takes up no memory until it's first touched.
 pub fn Memory.create(edit self, length: Int) -> Segment fails Fault {
+  claim if succeeds { @descriptor(result) is some(new) and new.length == length }
+  claim if succeeds {
+    (old self).descriptor(result) is none and not (old @table).is_deleted(result)
+  }
+
   if not 0 <= length <= @core.size { fail :bad_length }
   @table.add(length) else fail :out_of_numbers
 }
 
 pub fn Memory.delete(edit self, segment: Segment) fails Fault {
+  claim succeeds == ((old self).descriptor(segment) is some(found) and not found.is_locked())
+  claim if succeeds { @table.is_deleted(segment) }
+
   descriptor = @descriptor(segment) else fail :no_such_segment
   if descriptor.is_locked() { fail :locked }
   if descriptor.is_present() { @layout.remove(@layout.position_of(descriptor.base)) }
@@ -143,7 +154,11 @@ pub fn Memory.compact(edit self) {
 }
 
 // Returns a copy of a segment's descriptor, without touching the segment.
-pub inline fn Memory.descriptor(self, segment: Segment) -> Descriptor? { @table.find(segment) }
+pub inline fn Memory.descriptor(self, segment: Segment) -> Descriptor? {
+  claim if @table.is_deleted(segment) { result is none }
+
+  @table.find(segment)
+}
 
 // Returns the segments that are present, in order of address.
 pub fn Memory.blocks(self) -> [Block] { @layout.blocks }
@@ -185,6 +200,9 @@ pub fn Memory.write(edit self, segment: Segment, offset: Int, bytes: [u8]) fails
 
 // Brings a segment in, and holds it still for a transfer. Several transfers may lock one segment.
 pub fn Memory.lock(edit self, segment: Segment) -> Transfer fails Fault {
+  claim if succeeds { result.segment == segment and @is_held_for(result) }
+  claim if succeeds and result.length > 0 { @descriptor(segment) is some(now) and now.is_present() }
+
   descriptor = @descriptor(segment) else fail :no_such_segment
   base = @translate(segment, 0, descriptor.length)
   @table.add_lock(segment)
@@ -194,6 +212,13 @@ pub fn Memory.lock(edit self, segment: Segment) -> Transfer fails Fault {
 
 pub fn Memory.unlock(edit self, take transfer: Transfer) {
   require @is_held_for(transfer)
+  claim every segment: Segment {
+    if (old self).descriptor(segment) is some(was) {
+      @descriptor(segment) is some(now)
+        and now.is_in_place_of(was)
+        and now.locks == was.locks - Int(segment == transfer.segment)
+    }
+  }
 
   @table.remove_lock(transfer.segment)
   @show_lock_in_layout(transfer.segment)
