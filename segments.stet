@@ -85,6 +85,7 @@ pub type Memory {
 }
   // These cover each method that's added later too. `buffer` only lends a part of the core.
   claim every method except [buffer] { @table.keeps_deleted(old @table) }
+  claim every method except [buffer, delete, resize] { @table.keeps_lengths(old @table) }
   claim every method except [buffer, unlock] { @table.keeps_locked(old @table) }
 
 pub fn Memory.new(capacity: Size) -> Memory {
@@ -105,6 +106,7 @@ pub fn Memory.create(edit self, length: Int) -> Segment fails Fault {
 pub fn Memory.delete(edit self, segment: Segment) fails Fault {
   claim succeeds == ((old self).descriptor(segment) is some(found) and not found.is_locked())
   claim if succeeds { @table.is_deleted(segment) }
+  claim @keeps_other_lengths(old self, segment)
 
   descriptor = @descriptor(segment) else fail :no_such_segment
   if descriptor.is_locked() { fail :locked }
@@ -116,6 +118,10 @@ pub fn Memory.delete(edit self, segment: Segment) fails Fault {
 // Changes a segment's length, and keeps the bytes that are still inside it. New bytes are zeros. A
 // present segment gets its room at once, and an absent one when it's next touched.
 pub fn Memory.resize(edit self, segment: Segment, length: Int) fails Fault {
+  claim if succeeds { @descriptor(segment) is some(now) and now.length == length }
+  claim if fails { identical(@table, old @table) }
+  claim @keeps_other_lengths(old self, segment)
+
   descriptor = @descriptor(segment) else fail :no_such_segment
   if not 0 <= length <= @core.size { fail :bad_length }
   if descriptor.is_locked() { fail :locked }
@@ -168,32 +174,65 @@ pub fn Memory.gaps(self) -> Gaps {
 }
 
 pub inline fn Memory.load(edit self, segment: Segment, offset: Int) -> u8 fails Fault {
+  claim if not (old self).is_inside(segment, offset, 1) { fails and identical(self, old self) }
+  claim if (old self).present_address(segment, offset, 1) is some(at) {
+    succeeds and result == @core[at] and identical(self, old self)
+  }
+
   address = @translate(segment, offset, 1)
   @core[address]
 }
 
 pub inline fn Memory.store(edit self, segment: Segment, offset: Int, byte: u8) fails Fault {
+  claim if not (old self).is_inside(segment, offset, 1) { fails and identical(self, old self) }
+  claim if (old self).present_address(segment, offset, 1) is some(at) {
+    succeeds and @has_only_written(old self, at, [byte])
+  }
+
   address = @translate(segment, offset, 1)
   @core[address] = byte
 }
 
 // A word is eight bytes in little-endian order, and needn't be aligned.
 pub inline fn Memory.load_word(edit self, segment: Segment, offset: Int) -> u64 fails Fault {
+  claim if not (old self).is_inside(segment, offset, 8) { fails and identical(self, old self) }
+  claim if (old self).present_address(segment, offset, 8) is some(at) {
+    succeeds and result == @core.load_le64(at) and identical(self, old self)
+  }
+
   address = @translate(segment, offset, word_size)
   @core.load_le64(address)
 }
 
 pub inline fn Memory.store_word(edit self, segment: Segment, offset: Int, word: u64) fails Fault {
+  claim if not (old self).is_inside(segment, offset, 8) { fails and identical(self, old self) }
+  claim if (old self).present_address(segment, offset, 8) is some(at) {
+    succeeds and @has_only_written(old self, at, word.le_bytes())
+  }
+
   address = @translate(segment, offset, word_size)
   @core.store_le64(address, word)
 }
 
 pub fn Memory.read(edit self, segment: Segment, offset: Int, count: Int) -> List<u8> fails Fault {
+  claim if not (old self).is_inside(segment, offset, count) { fails and identical(self, old self) }
+  claim if (old self).present_address(segment, offset, count) is some(at) {
+    succeeds and result == @core[at..at + count] and identical(self, old self)
+  }
+
   address = @translate(segment, offset, count)
   copy @core[address..address + count]
 }
 
 pub fn Memory.write(edit self, segment: Segment, offset: Int, bytes: [u8]) fails Fault {
+  claim if not (old self).is_inside(segment, offset, bytes.size) {
+    fails and identical(self, old self)
+  }
+
+  claim if (old self).present_address(segment, offset, bytes.size) is some(at) {
+    succeeds and @has_only_written(old self, at, bytes)
+  }
+
   address = @translate(segment, offset, bytes.size)
   @core[address..address + bytes.size].copy_from(bytes)
 }
@@ -250,6 +289,10 @@ fn Memory.show_lock_in_layout(edit self, segment: Segment) {
 // absent, and returns their physical address.
 inline fn Memory.translate(edit self, segment: Segment, offset: Int, count: Int) -> Int
     fails Fault {
+  claim if (old self).present_address(segment, offset, count) is not none {
+    Table.find.calls.size == 1 and Memory.bring_in never called
+  }
+
   descriptor = @descriptor(segment) else fail :no_such_segment
   if offset < 0 or count < 0 or offset > descriptor.length - count { fail :out_of_bounds }
   if descriptor.is_present() { return descriptor.base + offset }
@@ -369,4 +412,31 @@ fn Memory.swap_out_group(edit self, first: Size, end: Size) {
   }
 
   @layout.replace(first, end, [])
+}
+
+// The claims above are written in terms of these definitions, which are never compiled.
+
+// Whether the segment exists, and has all of the `count` bytes at `offset`.
+spec fn Memory.is_inside(self, segment: Segment, offset: Int, count: Int) -> Bool {
+  @descriptor(segment) is some(found) and 0 <= offset <= offset + count <= found.length
+}
+
+// Where those bytes are in the core, if they're inside a segment that's present.
+spec fn Memory.present_address(self, segment: Segment, offset: Int, count: Int) -> Int? {
+  found = try @descriptor(segment)
+  if found.is_present() and @is_inside(segment, offset, count) { found.base + offset } else { none }
+}
+
+spec fn Memory.has_only_written(self, earlier: Memory, at: Int, bytes: [u8]) -> Bool {
+  identical(self, Memory { ..earlier, core: @core })
+    and 0 <= at <= earlier.core.size - bytes.size
+    and @core == earlier.core[..at] + bytes + earlier.core[at + bytes.size..]
+}
+
+spec fn Memory.keeps_other_lengths(self, earlier: Memory, changed: Segment) -> Bool {
+  every other: Segment {
+    if other != changed and earlier.descriptor(other) is some(was) {
+      @descriptor(other) is some(now) and now.length == was.length
+    }
+  }
 }
