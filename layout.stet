@@ -87,3 +87,10 @@ fn Layout.unindex_gap(edit self, gap: Size) {
   if length > 0 { _ = @gaps.remove((length, @gap_start(gap))) }
   @free -= length
 }
+
+// No two blocks overlap, and all are inside the memory. `replace` tests this for the gaps it makes.
+pub spec fn Layout.is_in_order(self) -> Bool {
+  (every i in 1..@blocks.size {
+    @blocks[i - 1].base + @blocks[i - 1].length <= @blocks[i].base
+  }) and every block in @blocks { block.base + block.length <= @capacity }
+}

@@ -23,6 +23,22 @@ fn cheaper(preferred: Plan?, other: Plan?) -> Plan? {
 
 // Finds the ways to make room for an absent segment of `need` bytes.
 pub fn weigh(layout: Layout, need: Size) -> Candidates {
+  // No group that would make enough room, by either method, has fewer bytes than the plan moves.
+  claim if layout.is_in_order() {
+    every end in 1..=layout.blocks.size {
+      every first in 0..end {
+        if makes_room(layout, :slide, first, end, need)
+            or makes_room(layout, :swap_out, first, end, need) {
+          result.cheapest() is some(plan) and plan.cost <= bytes_in(layout, first, end)
+        }
+      }
+    }
+  }
+
+  claim if result.cheapest() is some(plan) {
+    if plan.method is :fit { plan.cost == 0 } else { is_sound(layout, plan, need) }
+  }
+
   if layout.best_fit(need) is some(gap) {
     return Candidates { fit: fit_in(gap, layout.gap_start(gap)) }
   }
@@ -90,8 +106,21 @@ fn group_above(layout: Layout, grower: Block, method: Method, need: Size) -> Pla
 // the top, and then sheds blocks from the bottom for as long as it's large enough. It starts
 // afresh above each locked block.
 inline fn cheapest_group(layout: Layout, method: Method, need: Size) -> Plan? {
+  claim if result is some(plan) { plan.method == method and is_sound(layout, plan, need) }
+  claim if layout.is_in_order() {
+    beats_groups_below(result, layout, method, need, layout.blocks.size)
+  }
+
   var best: Plan? = none, first = 0, floor = 0, cost = 0
   for last, block in layout.blocks {
+    invariant 0 <= first <= last
+      and floor == floor_of(layout, first)
+      and cost == bytes_in(layout, first, last)
+    invariant has_no_lock(layout, first, last)
+    invariant if best is some(plan) { plan.method == method and is_sound(layout, plan, need) }
+    invariant if layout.is_in_order() { beats_groups_below(best, layout, method, need, last) }
+    invariant beats_groups_across(best, layout, first, last)
+
     if block.is_locked {
       (first, floor, cost) = (last + 1, block.end(), 0)
       continue
@@ -100,6 +129,14 @@ inline fn cheapest_group(layout: Layout, method: Method, need: Size) -> Plan? {
     cost += block.length
     ceiling = layout.gap_end(last + 1)
     while first <= last {
+      invariant 0 <= first <= last + 1
+        and floor == floor_of(layout, first)
+        and cost == bytes_in(layout, first, last + 1)
+      invariant has_no_lock(layout, first, last + 1)
+      invariant if best is some(plan) { plan.method == method and is_sound(layout, plan, need) }
+      invariant if layout.is_in_order() { beats_groups_below(best, layout, method, need, last) }
+      invariant beats_groups_across(best, layout, first, last + 1)
+
       base = floor + bytes_that_stay(method, cost)
       if ceiling - base < need { break }
       best = cheaper(best, Plan { method, first, split: last + 1, end: last + 1, base, cost })
@@ -109,6 +146,12 @@ inline fn cheapest_group(layout: Layout, method: Method, need: Size) -> Plan? {
       floor = shed.end()
       first += 1
     }
+
+    prove if layout.is_in_order() {
+      every later in first..=last { not makes_room(layout, method, later, last + 1, need) }
+    } by {
+      shedding_leaves_less_room(layout, first)
+    }
   }
 
   best
@@ -117,4 +160,85 @@ inline fn cheapest_group(layout: Layout, method: Method, need: Size) -> Plan? {
 // How much memory a group still takes up once the plan has been carried out.
 fn bytes_that_stay(method: Method, group_length: Int) -> Int {
   if method is :swap_out { 0 } else { group_length }
+}
+
+// The claims above are written in terms of these definitions, which are never compiled.
+
+spec fn bytes_below(layout: Layout, end: Int) -> Int {
+  if end <= 0 or end > layout.blocks.size {
+    0
+  } else {
+    bytes_below(layout, end - 1) + layout.blocks[end - 1].length
+  }
+}
+
+spec fn bytes_in(layout: Layout, first: Int, end: Int) -> Int {
+  bytes_below(layout, end) - bytes_below(layout, first)
+}
+
+spec fn floor_of(layout: Layout, first: Int) -> Int {
+  if layout.blocks.get(first - 1) is some(below) { below.base + below.length } else { 0 }
+}
+
+spec fn ceiling_of(layout: Layout, end: Int) -> Int {
+  if layout.blocks.get(end) is some(above) { above.base } else { layout.capacity }
+}
+
+spec fn has_no_lock(layout: Layout, first: Int, end: Int) -> Bool {
+  every i in 0..layout.blocks.size {
+    if first <= i < end { not layout.blocks[i].is_locked }
+  }
+}
+
+// The lowest address that's free once a group has been slid down or swapped out.
+spec fn room_start(layout: Layout, method: Method, first: Int, end: Int) -> Int {
+  floor_of(layout, first) + if method is :swap_out { 0 } else { bytes_in(layout, first, end) }
+}
+
+spec fn makes_room(layout: Layout, method: Method, first: Int, end: Int, need: Int) -> Bool {
+  has_no_lock(layout, first, end)
+    and room_start(layout, method, first, end) + need <= ceiling_of(layout, end)
+}
+
+// The plan's group has no lock, makes the room where the plan says, and costs what it says.
+spec fn is_sound(layout: Layout, plan: Plan, need: Int) -> Bool {
+  plan.first < plan.end <= layout.blocks.size
+    and plan.split == plan.end
+    and makes_room(layout, plan.method, plan.first, plan.end, need)
+    and plan.base == room_start(layout, plan.method, plan.first, plan.end)
+    and plan.cost == bytes_in(layout, plan.first, plan.end)
+}
+
+// No group that makes room, and ends at or before `limit`, is cheaper than `best`.
+spec fn beats_groups_below(
+  best: Plan?,
+  layout: Layout,
+  method: Method,
+  need: Int,
+  limit: Int,
+) -> Bool {
+  every end in 1..=limit {
+    every first in 0..end {
+      if makes_room(layout, method, first, end, need) {
+        best is some(plan) and plan.cost <= bytes_in(layout, first, end)
+      }
+    }
+  }
+}
+
+// The sweep was right to move on from each start before `first`.
+spec fn beats_groups_across(best: Plan?, layout: Layout, first: Int, end: Int) -> Bool {
+  every earlier in 0..first {
+    if has_no_lock(layout, earlier, end) {
+      best is some(plan) and plan.cost <= bytes_in(layout, earlier, end)
+    }
+  }
+}
+
+proof fn shedding_leaves_less_room(layout: Layout, first: Int) {
+  claim if layout.is_in_order() and first >= 0 {
+    every later in first..=layout.blocks.size {
+      0 <= bytes_in(layout, first, later) <= floor_of(layout, later) - floor_of(layout, first)
+    }
+  }
 }
