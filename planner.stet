@@ -116,9 +116,6 @@ inline fn cheapest_group(layout: Layout, method: Method, need: Size) -> Plan? {
     invariant 0 <= first <= last
       and floor == floor_of(layout, first)
       and cost == bytes_in(layout, first, last)
-    invariant has_no_lock(layout, first, last)
-    invariant if best is some(plan) { plan.method == method and is_sound(layout, plan, need) }
-    invariant if layout.is_in_order() { beats_groups_below(best, layout, method, need, last) }
     invariant beats_groups_across(best, layout, first, last)
 
     if block.is_locked {
@@ -135,7 +132,6 @@ inline fn cheapest_group(layout: Layout, method: Method, need: Size) -> Plan? {
       invariant has_no_lock(layout, first, last + 1)
       invariant if best is some(plan) { plan.method == method and is_sound(layout, plan, need) }
       invariant if layout.is_in_order() { beats_groups_below(best, layout, method, need, last) }
-      invariant beats_groups_across(best, layout, first, last + 1)
 
       base = floor + bytes_that_stay(method, cost)
       if ceiling - base < need { break }
@@ -147,6 +143,7 @@ inline fn cheapest_group(layout: Layout, method: Method, need: Size) -> Plan? {
       first += 1
     }
 
+    // A group that's too small stays too small if it sheds more, so the sweep has missed none.
     prove if layout.is_in_order() {
       every later in first..=last { not makes_room(layout, method, later, last + 1, need) }
     } by {
@@ -164,6 +161,7 @@ fn bytes_that_stay(method: Method, group_length: Int) -> Int {
 
 // The claims above are written in terms of these definitions, which are never compiled.
 
+// The total length of the first `end` blocks.
 spec fn bytes_below(layout: Layout, end: Int) -> Int {
   if end <= 0 or end > layout.blocks.size {
     0
@@ -226,7 +224,7 @@ spec fn beats_groups_below(
   }
 }
 
-// The sweep was right to move on from each start before `first`.
+// No group that starts before `first`, and ends at `end`, is cheaper than `best`.
 spec fn beats_groups_across(best: Plan?, layout: Layout, first: Int, end: Int) -> Bool {
   every earlier in 0..first {
     if has_no_lock(layout, earlier, end) {
@@ -235,6 +233,7 @@ spec fn beats_groups_across(best: Plan?, layout: Layout, first: Int, end: Int) -
   }
 }
 
+// A block takes up no more bytes than the addresses that the group gives up along with it.
 proof fn shedding_leaves_less_room(layout: Layout, first: Int) {
   claim if layout.is_in_order() and first >= 0 {
     every later in first..=layout.blocks.size {

@@ -60,7 +60,7 @@ pub fn Traffic.bytes_moved(self) -> Int { @slid + @swapped_out + @swapped_in }
 // The free memory as it is now.
 pub data Gaps { count: Int, total: Int, largest: Int }
 
-// The free bytes outside the largest gap, which no one segment can add to it until something moves.
+// The free bytes outside the largest gap. A large segment can't use them until something moves.
 pub fn Gaps.stranded(self) -> Int { @total - @largest }
 
 // A lock on a segment, and the physical address that a device may use until it's passed to
