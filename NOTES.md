@@ -17,3 +17,19 @@
 5. I read back what I wrote, however my segment has moved, and never see another segment's bytes.
 6. An ordinary access costs one table lookup, and moves nothing.
 7. The report's bytes moved and bytes stranded are what really happened.
+
+## Other rules
+- A segment goes in the smallest gap that fits it, and the lowest of those.
+- Among plans that cost the same, a gap comes before a slide, and a slide before a swap. Within one
+  kind, a growing segment would rather stay where it is, and after that the lowest group wins.
+- The choice ignores how recently a segment was used, so a small, busy one may be swapped out often.
+- A segment is always swapped out whole, even if it hasn't been written since it came in.
+- Filling with zeros isn't counted as moving bytes. A growing segment that moves counts as slid.
+- A present segment that grows gets its room at once. An absent one gets it when it's next touched.
+- A segment's length is from 0 to the size of the memory. An empty segment is never present.
+- An access of no bytes doesn't bring a segment in. It's allowed at the segment's end, but not past it.
+- A locked segment can't be deleted, resized or swapped out by hand. It can have several locks, and
+  one whose `Transfer` is dropped without `unlock` stays for good.
+- If locked segments leave no stretch that's long enough, the call faults with `no_room`, and doesn't
+  wait.
+- The backing store has no limit.
