@@ -22,6 +22,9 @@
 - A segment goes in the smallest gap that fits it, and the lowest of those.
 - Among plans that cost the same, a gap comes before a slide, and a slide before a swap. Within one
   kind, a growing segment would rather stay where it is, and after that the lowest group wins.
+- For a growth, `last_decision`'s costs include the segment's own bytes in any plan that moves it.
+  `slide_cost` and `swap_cost` are none if it just grows into free bytes. If it could move to a gap,
+  which may include the bytes that it leaves, they cover only the plans that keep it where it is.
 - The choice ignores how recently a segment was used, so a small, busy one may be swapped out often.
 - A segment is always swapped out whole, even if it hasn't been written since it came in.
 - Filling with zeros isn't counted as moving bytes. A growing segment that moves counts as slid.

@@ -32,13 +32,18 @@ pub Fault is Shown {
   }
 }
 
-// How room was found for a segment. A cost is a number of bytes to move.
+// How room was found for a segment that arrived or grew. A cost is a number of bytes to slide or
+// swap out. It includes a growing segment's own bytes if it would move, so even a fit may have a
+// cost.
 pub data Decision {
   segment: Segment,
   method: Method,
   cost: Int,
 
-  // The cheapest plan of each kind that was weighed, if any. None are weighed if a gap is free.
+  // The cheapest plan of each kind that was weighed, if any. None are weighed if the room is there
+  // for nothing: a gap for an absent segment, or free bytes just above a growing one. If a growing
+  // segment could move to a gap, only the plans that leave it where it is are weighed against that,
+  // since no other could be cheaper. Otherwise every plan is.
   slide_cost: Int?,
   swap_cost: Int?,
 }

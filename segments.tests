@@ -202,6 +202,36 @@ test resized {
   "..ag...bbbb", 6 => "ag00000bbbb 2"
 }
 
+// Grows segment g with the capital letters locked, and describes the decision.
+fn weighed(drawing: Str, length: Int) -> Text {
+  var memory = memory_of(drawing)
+  for letter in drawing.bytes {
+    if letter is 'A'..='Z' { _ = memory.lock(memory.named(letter)) }
+  }
+
+  memory.resize(memory.named('g'), length)
+  made = memory.last_decision else panic("it has just grown")
+  costs = [made.slide_cost, made.swap_cost].map(bytes => bytes.map(n => "{n}") else "none")
+  "{made.method} for {made.cost} (slide {costs[0]}, swap {costs[1]})"
+}
+
+test weighed {
+  "gg.a...", 3 => "fit for 0 (slide none, swap none)"
+
+  // Moving to the gap would cost 2, so it's weighed against pushing b away.
+  "ggbC...", 3 => "swap_out for 1 (slide none, swap 1)"
+  "ggb...", 3  => "slide for 1 (slide 1, swap 1)"
+
+  // With a gap to move to, moving and swapping c out as well, for 2, isn't weighed.
+  "gbbbc..", 2 => "fit for 1 (slide 4, swap 3)"
+
+  // With no gap it is, and each figure includes g's own byte.
+  "gbbb.c.", 2 => "slide for 2 (slide 2, swap 2)"
+
+  // A gap may include the bytes that g leaves.
+  ".gbbb", 2   => "fit for 1 (slide none, swap 3)"
+}
+
 test "a growth that locks leave no room for changes nothing" {
   var memory = memory_of(".gga..")
   g = memory.named('g')

@@ -5,6 +5,7 @@
 import random
 import segments { Block, Fault, Gaps, Memory, Segment, Transfer }
 import ../drawings { all_drawings }
+import ./decisions { expected_decision }
 
 const capacity = 24
 
@@ -62,6 +63,7 @@ fn Run.perform(edit self, step: Step) {
     expect moved == 0
   }
 
+  @check_decision(before, needs_room)
   @check_segments()
   @check_transfers()
   @check_gaps()
@@ -253,6 +255,18 @@ fn Run.check_traffic(edit self, before: Memory) -> Int {
 
   expect @memory.traffic == expected
   expected.slid + expected.swapped_out - before.traffic.slid - before.traffic.swapped_out
+}
+
+// Only an arrival or a present segment's growth makes a decision.
+fn Run.check_decision(self, before: Memory, needs_room: Segment?) {
+  if needs_room is some(segment)
+      and @contents[segment].size > (block_of(before, segment)?.length else 0) {
+    (decision, base) = expected_decision(before, segment, @contents[segment].size)
+    expect @memory.last_decision == decision
+    expect block_of(@memory, segment) is some(block) and block.base == base
+  } else {
+    expect @memory.last_decision == before.last_decision
+  }
 }
 
 fn Run.check_segments(self) {
