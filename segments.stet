@@ -6,6 +6,7 @@
 
 pub module
 
+import cost
 import ./descriptors { Table }
 import ./layout { Layout }
 import ./planner { Candidates, Plan }
@@ -184,6 +185,9 @@ pub inline fn Memory.load(edit self, segment: Segment, offset: Int) -> u8 fails 
     succeeds and result == @core[at] and identical(self, old self)
   }
 
+  claim if (old self).has_present(segment) { made_one_lookup() }
+  claim if succeeds and (old self).has_present(segment) { cost.steps() <= 1 }
+
   address = @translate(segment, offset, 1)
   @core[address]
 }
@@ -193,6 +197,9 @@ pub inline fn Memory.store(edit self, segment: Segment, offset: Int, byte: u8) f
   claim if (old self).present_address(segment, offset, 1) is some(at) {
     succeeds and @has_only_written(old self, at, [byte])
   }
+
+  claim if (old self).has_present(segment) { made_one_lookup() }
+  claim if succeeds and (old self).has_present(segment) { cost.steps() <= 1 }
 
   address = @translate(segment, offset, 1)
   @core[address] = byte
@@ -205,6 +212,9 @@ pub inline fn Memory.load_word(edit self, segment: Segment, offset: Int) -> u64 
     succeeds and result == @core.load_le64(at) and identical(self, old self)
   }
 
+  claim if (old self).has_present(segment) { made_one_lookup() }
+  claim if succeeds and (old self).has_present(segment) { cost.steps() <= 1 }
+
   address = @translate(segment, offset, word_size)
   @core.load_le64(address)
 }
@@ -215,6 +225,9 @@ pub inline fn Memory.store_word(edit self, segment: Segment, offset: Int, word: 
     succeeds and @has_only_written(old self, at, word.le_bytes())
   }
 
+  claim if (old self).has_present(segment) { made_one_lookup() }
+  claim if succeeds and (old self).has_present(segment) { cost.steps() <= 1 }
+
   address = @translate(segment, offset, word_size)
   @core.store_le64(address, word)
 }
@@ -224,6 +237,9 @@ pub fn Memory.read(edit self, segment: Segment, offset: Int, count: Int) -> List
   claim if (old self).present_address(segment, offset, count) is some(at) {
     succeeds and result == @core[at..at + count] and identical(self, old self)
   }
+
+  claim if (old self).has_present(segment) { made_one_lookup() }
+  claim if succeeds and (old self).has_present(segment) { cost.steps() <= 2 + count / 16 }
 
   address = @translate(segment, offset, count)
   copy @core[address..address + count]
@@ -237,6 +253,9 @@ pub fn Memory.write(edit self, segment: Segment, offset: Int, bytes: [u8]) fails
   claim if (old self).present_address(segment, offset, bytes.size) is some(at) {
     succeeds and @has_only_written(old self, at, bytes)
   }
+
+  claim if (old self).has_present(segment) { made_one_lookup() }
+  claim if succeeds and (old self).has_present(segment) { cost.steps() <= 2 + bytes.size / 16 }
 
   address = @translate(segment, offset, bytes.size)
   @core[address..address + bytes.size].copy_from(bytes)
@@ -294,9 +313,8 @@ fn Memory.show_lock_in_layout(edit self, segment: Segment) {
 // absent, and returns their physical address.
 inline fn Memory.translate(edit self, segment: Segment, offset: Int, count: Int) -> Int
     fails Fault {
-  claim if (old self).present_address(segment, offset, count) is not none {
-    Table.find.calls.size == 1 and Memory.bring_in never called
-  }
+  claim if (old self).has_present(segment) { made_one_lookup() }
+  claim if succeeds and (old self).has_present(segment) { cost.steps() <= 0 }
 
   descriptor = @descriptor(segment) else fail :no_such_segment
   if offset < 0 or count < 0 or offset > descriptor.length - count { fail :out_of_bounds }
@@ -445,3 +463,11 @@ spec fn Memory.keeps_other_lengths(self, earlier: Memory, changed: Segment) -> B
     }
   }
 }
+
+spec fn Memory.has_present(self, segment: Segment) -> Bool {
+  @descriptor(segment) is some(found) and found.is_present()
+}
+
+// An access claims this beside a limit on its steps, which rules out a search or a sweep. A step is
+// one pass of a loop, or 16 bytes that are copied.
+spec fn made_one_lookup() -> Bool { Table.find.calls.size == 1 }
