@@ -12,16 +12,16 @@ test "the best fit is the smallest gap that's large enough, and then the lowest"
 
 test "removing a block joins the gaps on both sides of it" {
   var layout = layout_of("..aaa.bb.")
-  expect (layout.free, layout.gap_count(), layout.largest_gap()) == (4, 3, 2)
+  expect (layout.free(), layout.gap_count(), layout.largest_gap()) == (4, 3, 2)
   layout.remove(0)
-  expect (layout.free, layout.gap_count(), layout.largest_gap()) == (7, 2, 6)
+  expect (layout.free(), layout.gap_count(), layout.largest_gap()) == (7, 2, 6)
   layout.remove(0)
-  expect (layout.free, layout.gap_count(), layout.largest_gap()) == (9, 1, 9)
+  expect (layout.free(), layout.gap_count(), layout.largest_gap()) == (9, 1, 9)
 }
 
 test "a memory that's full, or has no bytes, has no gaps" {
   layout = layout_of(each("aab", ""))
-  expect (layout.free, layout.gap_count(), layout.largest_gap()) == (0, 0, 0)
+  expect (layout.free(), layout.gap_count(), layout.largest_gap()) == (0, 0, 0)
   expect layout.best_fit(1) is none
 }
 

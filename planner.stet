@@ -24,13 +24,11 @@ fn cheaper(preferred: Plan?, other: Plan?) -> Plan? {
 // Finds the ways to make room for an absent segment of `need` bytes.
 pub fn weigh(layout: Layout, need: Size) -> Candidates {
   // No group that would make enough room, by either method, has fewer bytes than the plan moves.
-  claim if layout.is_in_order() {
-    every end in 1..=layout.blocks.size {
-      every first in 0..end {
-        if makes_room(layout, :slide, first, end, need)
-            or makes_room(layout, :swap_out, first, end, need) {
-          result.cheapest() is some(plan) and plan.cost <= bytes_in(layout, first, end)
-        }
+  claim every end in 1..=layout.blocks.size {
+    every first in 0..end {
+      if makes_room(layout, :slide, first, end, need)
+          or makes_room(layout, :swap_out, first, end, need) {
+        result.cheapest() is some(plan) and plan.cost <= bytes_in(layout, first, end)
       }
     }
   }
@@ -44,7 +42,7 @@ pub fn weigh(layout: Layout, need: Size) -> Candidates {
   }
 
   Candidates {
-    slide: if layout.free >= need { cheapest_group(layout, :slide, need) } else { none },
+    slide: if layout.free() >= need { cheapest_group(layout, :slide, need) } else { none },
     swap_out: cheapest_group(layout, :swap_out, need),
   }
 }
@@ -107,9 +105,7 @@ fn group_above(layout: Layout, grower: Block, method: Method, need: Size) -> Pla
 // afresh above each locked block.
 inline fn cheapest_group(layout: Layout, method: Method, need: Size) -> Plan? {
   claim if result is some(plan) { plan.method == method and is_sound(layout, plan, need) }
-  claim if layout.is_in_order() {
-    beats_groups_below(result, layout, method, need, layout.blocks.size)
-  }
+  claim beats_groups_below(result, layout, method, need, layout.blocks.size)
 
   var best: Plan? = none, first = 0, floor = 0, cost = 0
   for last, block in layout.blocks {
@@ -131,7 +127,7 @@ inline fn cheapest_group(layout: Layout, method: Method, need: Size) -> Plan? {
         and cost == bytes_in(layout, first, last + 1)
       invariant has_no_lock(layout, first, last + 1)
       invariant if best is some(plan) { plan.method == method and is_sound(layout, plan, need) }
-      invariant if layout.is_in_order() { beats_groups_below(best, layout, method, need, last) }
+      invariant beats_groups_below(best, layout, method, need, last)
 
       base = floor + bytes_that_stay(method, cost)
       if ceiling - base < need { break }
@@ -144,9 +140,7 @@ inline fn cheapest_group(layout: Layout, method: Method, need: Size) -> Plan? {
     }
 
     // A group that's too small stays too small if it sheds more, so the sweep has missed none.
-    prove if layout.is_in_order() {
-      every later in first..=last { not makes_room(layout, method, later, last + 1, need) }
-    } by {
+    prove every later in first..=last { not makes_room(layout, method, later, last + 1, need) } by {
       shedding_leaves_less_room(layout, first)
     }
   }
@@ -235,7 +229,7 @@ spec fn beats_groups_across(best: Plan?, layout: Layout, first: Int, end: Int) -
 
 // A block takes up no more bytes than the addresses that the group gives up along with it.
 proof fn shedding_leaves_less_room(layout: Layout, first: Int) {
-  claim if layout.is_in_order() and first >= 0 {
+  claim if first >= 0 {
     every later in first..=layout.blocks.size {
       0 <= bytes_in(layout, first, later) <= floor_of(layout, later) - floor_of(layout, first)
     }

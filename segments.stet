@@ -176,7 +176,7 @@ pub inline fn Memory.descriptor(self, segment: Segment) -> Descriptor? {
 pub fn Memory.blocks(self) -> [Block] { @layout.blocks }
 
 pub fn Memory.gaps(self) -> Gaps {
-  Gaps { count: @layout.gap_count(), total: @layout.free, largest: @layout.largest_gap() }
+  Gaps { count: @layout.gap_count(), total: @layout.free(), largest: @layout.largest_gap() }
 }
 
 pub inline fn Memory.load(edit self, segment: Segment, offset: Int) -> u8 fails Fault {
