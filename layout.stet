@@ -203,6 +203,25 @@ pub spec fn are_in_order(blocks: [Block], floor: Int, ceiling: Int) -> Bool {
 
 pub spec fn bytes_of(blocks: [Block]) -> Int { blocks.sum(block => block.length) }
 
+pub spec fn Block.overlaps(self, base: Int, length: Int) -> Bool {
+  @base < base + length and base < @base + @length
+}
+
+// A segment moves whole, so all of it is in the way if any of it is.
+pub spec fn Block.bytes_in_the_way(self, base: Int, length: Int) -> Int {
+  if @overlaps(base, length) { @length } else { 0 }
+}
+
+pub spec fn Layout.bytes_in_the_way(self, base: Int, length: Int) -> Int {
+  claim result >= 0
+
+  @blocks.sum(block => block.bytes_in_the_way(base, length))
+}
+
+pub spec fn Layout.has_lock_in(self, base: Int, length: Int) -> Bool {
+  any block in @blocks { block.is_locked and block.overlaps(base, length) }
+}
+
 // The index has each gap that isn't empty, and nothing else, and its total is the free memory.
 spec fn GapIndex.is_index_of(self, blocks: [Block], capacity: Size) -> Bool {
   opaque

@@ -1,5 +1,7 @@
 // Decides how to make room for a segment. It only reads the layout, and moves nothing itself.
 
+part proofs/planner
+
 import ./layout { Block, Layout }
 
 // A plan uses a gap as it is, slides a group of neighbors together, or swaps such a group out.
@@ -23,28 +25,38 @@ fn cheaper(preferred: Plan?, other: Plan?) -> Plan? {
 
 // Finds the ways to make room for an absent segment of `need` bytes.
 pub fn weigh(layout: Layout, need: Size) -> Candidates {
-  // No group that would make enough room, by either method, has fewer bytes than the plan moves.
-  claim every end in 1..=layout.blocks.size {
-    every first in 0..end {
-      if makes_room(layout, :slide, first, end, need)
-          or makes_room(layout, :swap_out, first, end, need) {
-        result.cheapest() is some(plan) and plan.cost <= bytes_in(layout, first, end)
-      }
+  require need > 0
+  claim are_sound(layout, result, need)
+  claim if result.cheapest() is some(plan) { moves_only_what_is_in_the_way(layout, plan, need) }
+
+  // Wherever the segment could go, at least as many bytes are in its way as the plan moves.
+  claim every base in 0..=layout.capacity - need {
+    if not layout.has_lock_in(base, need) {
+      result.cheapest() is some(plan) and plan.cost <= layout.bytes_in_the_way(base, need)
     }
   }
 
-  claim if result.cheapest() is some(plan) {
-    if plan.method is :fit { plan.cost == 0 } else { is_sound(layout, plan, need) }
-  }
-
   if layout.best_fit(need) is some(gap) {
-    return Candidates { fit: fit_in(gap, layout.gap_start(gap)) }
+    plan = fit_in(gap, layout.gap_start(gap))
+    proof group_has_all_in_the_way(layout, plan, need)
+    return Candidates { fit: plan }
   }
 
-  Candidates {
+  candidates = Candidates {
     slide: if layout.free() >= need { cheapest_group(layout, :slide, need) } else { none },
     swap_out: cheapest_group(layout, :swap_out, need),
   }
+
+  prove every base in 0..=layout.capacity - need {
+    if not layout.has_lock_in(base, need) {
+      candidates.swap_out is some(plan) and plan.cost <= layout.bytes_in_the_way(base, need)
+    }
+  } by {
+    a_group_is_in_the_way(layout, base, need)
+  }
+
+  proof if candidates.cheapest() is some(plan) { group_has_all_in_the_way(layout, plan, need) }
+  candidates
 }
 
 // Finds the ways to give a present segment `need` bytes, in a layout that its block has been taken
@@ -104,6 +116,7 @@ fn group_above(layout: Layout, grower: Block, method: Method, need: Size) -> Pla
 // the top, and then sheds blocks from the bottom for as long as it's large enough. It starts
 // afresh above each locked block.
 inline fn cheapest_group(layout: Layout, method: Method, need: Size) -> Plan? {
+  proved require method is not :fit
   claim if result is some(plan) { plan.method == method and is_sound(layout, plan, need) }
   claim beats_groups_below(result, layout, method, need, layout.blocks.size)
 
@@ -192,13 +205,40 @@ spec fn makes_room(layout: Layout, method: Method, first: Int, end: Int, need: I
     and room_start(layout, method, first, end) + need <= ceiling_of(layout, end)
 }
 
-// The plan's group has no lock, makes the room where the plan says, and costs what it says.
+// The plan's group has no lock, and once it has moved, `need` bytes are free at the plan's base.
+// For a fit, they're free already.
+pub spec fn clears_room(layout: Layout, plan: Plan, need: Int) -> Bool {
+  below = if plan.method is :slide { bytes_in(layout, plan.first, plan.split) } else { 0 }
+  above = if plan.method is :slide { bytes_in(layout, plan.split, plan.end) } else { 0 }
+  plan.first <= plan.split <= plan.end <= layout.blocks.size
+    and (plan.method is :fit) == (plan.first == plan.end)
+    and has_no_lock(layout, plan.first, plan.end)
+    and floor_of(layout, plan.first) + below <= plan.base
+    and plan.base + need + above <= ceiling_of(layout, plan.end)
+}
+
+// Each block in the group has a byte where the segment will go, and no other block does.
+pub spec fn moves_only_what_is_in_the_way(layout: Layout, plan: Plan, need: Int) -> Bool {
+  bytes_in(layout, plan.first, plan.end) == layout.bytes_in_the_way(plan.base, need)
+    and is_in_the_way(layout, plan.first, plan.end, plan.base, need)
+}
+
+spec fn is_in_the_way(layout: Layout, first: Int, end: Int, base: Int, need: Int) -> Bool {
+  every i, block in layout.blocks { block.overlaps(base, need) == (first <= i < end) }
+}
+
+// A plan for an absent segment makes its room, sends no block up, and costs its group's bytes.
 spec fn is_sound(layout: Layout, plan: Plan, need: Int) -> Bool {
-  plan.first < plan.end <= layout.blocks.size
+  clears_room(layout, plan, need)
     and plan.split == plan.end
-    and makes_room(layout, plan.method, plan.first, plan.end, need)
     and plan.base == room_start(layout, plan.method, plan.first, plan.end)
     and plan.cost == bytes_in(layout, plan.first, plan.end)
+}
+
+spec fn are_sound(layout: Layout, candidates: Candidates, need: Int) -> Bool {
+  (if candidates.fit is some(plan) { is_sound(layout, plan, need) })
+    and (if candidates.slide is some(plan) { is_sound(layout, plan, need) })
+    and (if candidates.swap_out is some(plan) { is_sound(layout, plan, need) })
 }
 
 // No group that makes room, and ends at or before `limit`, is cheaper than `best`.
@@ -223,15 +263,6 @@ spec fn beats_groups_across(best: Plan?, layout: Layout, first: Int, end: Int) -
   every earlier in 0..first {
     if has_no_lock(layout, earlier, end) {
       best is some(plan) and plan.cost <= bytes_in(layout, earlier, end)
-    }
-  }
-}
-
-// A block takes up no more bytes than the addresses that the group gives up along with it.
-proof fn shedding_leaves_less_room(layout: Layout, first: Int) {
-  claim if first >= 0 {
-    every later in first..=layout.blocks.size {
-      0 <= bytes_in(layout, first, later) <= floor_of(layout, later) - floor_of(layout, first)
     }
   }
 }
