@@ -218,6 +218,10 @@ pub spec fn Layout.bytes_in_the_way(self, base: Int, length: Int) -> Int {
   @blocks.sum(block => block.bytes_in_the_way(base, length))
 }
 
+pub spec fn Layout.is_free(self, base: Int, length: Int) -> Bool {
+  0 <= base <= @capacity - length and every block in @blocks { not block.overlaps(base, length) }
+}
+
 pub spec fn Layout.has_lock_in(self, base: Int, length: Int) -> Bool {
   any block in @blocks { block.is_locked and block.overlaps(base, length) }
 }

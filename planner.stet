@@ -62,13 +62,31 @@ pub fn weigh(layout: Layout, need: Size) -> Candidates {
 // Finds the ways to give a present segment `need` bytes, in a layout that its block has been taken
 // out of. It can stay where it is and push away the neighbors above it, or move as well.
 pub fn weigh_growth(layout: Layout, grower: Block, need: Size) -> Candidates {
+  require 0 < grower.length < need
+  spec has_left = layout.is_free(grower.base, grower.length)
+  claim if has_left and result.cheapest() is some(plan) {
+    clears_room_around(layout, plan, grower, need)
+      and moves_only_what_is_in_the_way(layout, plan, need)
+      and plan.cost == cost_to_grow(layout, grower, plan.base, need)
+  }
+
+  claim if has_left {
+    every base in 0..=layout.capacity - need {
+      if not layout.has_lock_in(base, need) {
+        result.cheapest() is some(plan) and plan.cost <= cost_to_grow(layout, grower, base, need)
+      }
+    }
+  }
+
   gap = layout.position_of(grower.base)
   if layout.gap_end(gap) - grower.base >= need {
-    return Candidates { fit: fit_in(gap, grower.base) }
+    plan = fit_in(gap, grower.base)
+    proof if has_left { group_has_all_in_the_way(layout, plan, need) }
+    return Candidates { fit: plan }
   }
 
   elsewhere = weigh(layout, need)
-  Candidates {
+  candidates = Candidates {
     fit: with_move(layout, grower, elsewhere.fit),
     slide: cheaper(
       group_above(layout, grower, :slide, need),
@@ -79,6 +97,22 @@ pub fn weigh_growth(layout: Layout, grower: Block, need: Size) -> Candidates {
       with_move(layout, grower, elsewhere.swap_out),
     ),
   }
+
+  prove if has_left
+      and grower.base + need <= layout.capacity
+      and not layout.has_lock_in(grower.base, need) {
+    candidates.swap_out is some(plan) and plan.cost <= layout.bytes_in_the_way(grower.base, need)
+  } by {
+    a_group_is_in_the_way(layout, grower.base, need)
+  }
+
+  proof if has_left and candidates.cheapest() is some(plan) {
+    prove clears_room_around(layout, plan, grower, need)
+    group_has_all_in_the_way(layout, plan, need)
+    prove plan.cost <= cost_to_grow(layout, grower, plan.base, need)
+  }
+
+  candidates
 }
 
 fn fit_in(gap: Size, base: Int) -> Plan {
@@ -88,18 +122,54 @@ fn fit_in(gap: Size, base: Int) -> Plan {
 // Adapts a plan to a segment that's already present. Its bytes have to be copied too, and until
 // they are, its neighbors must slide away from them and not over them.
 fn with_move(layout: Layout, grower: Block, candidate: Plan?) -> Plan? {
+  proved require if candidate is some(plan) { plan.first <= plan.end <= layout.blocks.size }
+  claim (result is none) == (candidate is none)
+  claim if candidate is some(plan) and result is some(adapted) {
+    going_up = if plan.method is :swap_out { 0 } else { bytes_in(layout, adapted.split, plan.end) }
+    (adapted.method, adapted.first, adapted.end) == (plan.method, plan.first, plan.end)
+      and parts_at(layout, adapted, grower)
+      and adapted.base == plan.base - going_up
+      and adapted.cost == plan.cost + grower.length
+  }
+
   plan = try candidate
   split = layout.position_of(grower.base).clamp(plan.first, plan.end)
   going_up = layout.blocks[split..plan.end].sum(block => Int(block.length))
+  proof bytes_in_is_a_sum(layout, split, plan.end)
+  prove going_up == bytes_in(layout, split, plan.end)
   base = plan.base - bytes_that_stay(plan.method, going_up)
   Plan { ..plan, split, base, cost: plan.cost + grower.length }
 }
 
 // Returns the smallest group just above a segment that lets it grow without moving.
 fn group_above(layout: Layout, grower: Block, method: Method, need: Size) -> Plan? {
+  proved require method is not :fit
+  spec gap = layout.position_of(grower.base)
+  claim if layout.is_free(grower.base, grower.length)
+      and grower.length > 0
+      and result is some(plan) {
+    clears_room_around(layout, plan, grower, need)
+      and plan.base == grower.base
+      and plan.cost == bytes_in(layout, plan.first, plan.end)
+  }
+
+  claim every end in gap + 1..=layout.blocks.size {
+    if method is :swap_out
+        and has_no_lock(layout, gap, end)
+        and grower.base + need <= ceiling_of(layout, end) {
+      result is some(plan) and plan.cost <= bytes_in(layout, gap, end)
+    }
+  }
+
   first = layout.position_of(grower.base)
   var cost = 0
   for last in first..layout.blocks.size {
+    invariant cost == bytes_in(layout, first, last) and has_no_lock(layout, first, last)
+    invariant if method is :swap_out {
+      every end in first + 1..=last { grower.base + need > ceiling_of(layout, end) }
+    }
+
+    proof shedding_leaves_less_room(layout, last + 1)
     block = layout.blocks[last]
     if block.is_locked { break }
     cost += block.length
@@ -215,6 +285,19 @@ pub spec fn clears_room(layout: Layout, plan: Plan, need: Int) -> Bool {
     and has_no_lock(layout, plan.first, plan.end)
     and floor_of(layout, plan.first) + below <= plan.base
     and plan.base + need + above <= ceiling_of(layout, plan.end)
+}
+
+// The same for a growing segment, whose neighbors have to slide away from it.
+pub spec fn clears_room_around(layout: Layout, plan: Plan, grower: Block, need: Int) -> Bool {
+  clears_room(layout, plan, need) and parts_at(layout, plan, grower)
+}
+
+spec fn parts_at(layout: Layout, plan: Plan, grower: Block) -> Bool {
+  plan.split == max(plan.first, min(layout.position_of(grower.base), plan.end))
+}
+
+pub spec fn cost_to_grow(layout: Layout, grower: Block, base: Int, need: Int) -> Int {
+  layout.bytes_in_the_way(base, need) + if base == grower.base { 0 } else { grower.length }
 }
 
 // Each block in the group has a byte where the segment will go, and no other block does.

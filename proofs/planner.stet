@@ -75,3 +75,11 @@ proof fn add_up_what_is_in_the_way(
     add_up_what_is_in_the_way(layout, first, end, base, need, count - 1)
   }
 }
+
+proof fn bytes_in_is_a_sum(layout: Layout, first: Int, end: Int) {
+  require 0 <= first <= end <= layout.blocks.size
+  decreases end
+  claim bytes_in(layout, first, end) == layout.blocks[first..end].sum(block => Int(block.length))
+
+  if first < end { bytes_in_is_a_sum(layout, first, end - 1) }
+}
