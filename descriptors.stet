@@ -27,10 +27,11 @@ pub fn Descriptor.is_present(self) -> Bool { @state is :present }
 
 pub fn Descriptor.is_locked(self) -> Bool { @locks > 0 }
 
-// Each method that could take a segment's bytes from under a transfer requires that it isn't
-// locked.
+// Whoever calls a method that could take a segment's bytes from under a transfer has to prove that
+// it isn't locked.
 pub type Table { entries: List<Descriptor> = [], vacant_slots: List<u32> = [] }
   claim every slot in @vacant_slots { slot < @entries.size and @entries[slot].state is :vacant }
+  claim every entry in @entries { entry.state is not :vacant or entry.locks == 0 }
   claim every j in 0..@vacant_slots.size {
     every i in 0..j { @vacant_slots[i] != @vacant_slots[j] }
   }
@@ -50,7 +51,7 @@ pub inline fn Table.find(self, segment: Segment) -> Descriptor? {
   if entry.generation == segment.generation and entry.state is not :vacant { entry } else { none }
 }
 
-fn Table.is_unlocked(self, segment: Segment) -> Bool { @find(segment)?.locks == 0 }
+pub spec fn Table.is_unlocked(self, segment: Segment) -> Bool { @find(segment)?.locks == 0 }
 
 // Adds an absent segment. Returns none if all 2^32 slots are used up.
 pub fn Table.add(edit self, length: Size) -> Segment? {
@@ -68,7 +69,7 @@ fn Table.add_slot(edit self) -> u32? {
 }
 
 pub fn Table.remove(edit self, segment: Segment) {
-  require @is_unlocked(segment)
+  proved require @is_unlocked(segment)
 
   generation = segment.generation + 1
   @entries[segment.slot] = Descriptor { generation }
@@ -77,7 +78,7 @@ pub fn Table.remove(edit self, segment: Segment) {
 
 // Records that a segment has been brought in or moved.
 pub fn Table.place(edit self, segment: Segment, base: Size) {
-  require @is_unlocked(segment)
+  proved require @is_unlocked(segment)
 
   edit entry = @entries[segment.slot]
   entry.base = base
@@ -85,13 +86,13 @@ pub fn Table.place(edit self, segment: Segment, base: Size) {
 }
 
 pub fn Table.mark_absent(edit self, segment: Segment) {
-  require @is_unlocked(segment)
+  proved require @is_unlocked(segment)
 
   @entries[segment.slot].state = :absent
 }
 
 pub fn Table.set_length(edit self, segment: Segment, length: Size) {
-  require @is_unlocked(segment)
+  proved require @is_unlocked(segment)
 
   @entries[segment.slot].length = length
 }

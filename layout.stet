@@ -98,6 +98,7 @@ pub fn Layout.best_fit(self, need: Size) -> Size? {
 }
 
 pub fn Layout.insert(edit self, block: Block) {
+  proved require block.length > 0 and @is_free(block.base, block.length)
   spec at = (old self).position_of(block.base)
   claim @blocks == (old @blocks)[..at] + [block] + (old @blocks)[at..]
 
@@ -106,8 +107,9 @@ pub fn Layout.insert(edit self, block: Block) {
 }
 
 pub fn Layout.remove(edit self, at: Size) {
-  require at < @blocks.size
+  proved require at < @blocks.size
   claim @blocks == (old @blocks).without(at)
+  claim every i, block in old @blocks { i == at or @blocks.has(block) }
 
   @replace(at, at + 1, [])
 }
@@ -116,16 +118,16 @@ pub fn Layout.set_locked(edit self, at: Size, is_locked: Bool) { @blocks[at].is_
 
 // Puts new blocks in place of those in first..end. Every change of address comes through here.
 pub fn Layout.replace(edit self, first: Size, end: Size, take blocks: List<Block>) {
-  require first <= end <= @blocks.size
+  proved require first <= end <= @blocks.size
+  proved require are_in_order(blocks, @gap_start(first), @gap_end(end))
   claim @blocks == (old @blocks)[..first] + blocks + (old @blocks)[end..]
 
-  if blocks.any(block => block.length == 0) { panic("an empty segment is never present") }
   proof unfold @gaps.is_index_of(@blocks, @capacity)
   new_end = first + blocks.size
   @gaps.remove(@blocks, @capacity, first, end + 1)
   @blocks.replace_range(first, end, blocks)
   @gaps.add(@blocks, @capacity, first, new_end + 1)
-  proof gaps_keep_order(@blocks, @capacity)
+  prove are_in_order(@blocks, 0, @capacity)
   prove @gaps.total == @capacity - bytes_of(@blocks)
   prove every key: (Int, Int) {
     @gaps.by_length.has(key) == is_gap_among(@blocks, @capacity, 0, @blocks.size + 1, key)
@@ -137,7 +139,6 @@ pub fn Layout.replace(edit self, first: Size, end: Size, take blocks: List<Block
 // Adds the gaps whose numbers are in first..end.
 fn GapIndex.add(edit self, blocks: [Block], capacity: Size, first: Size, end: Size) {
   proved require first < end <= blocks.size + 1
-  claim every gap in first..end { key_of(blocks, capacity, gap).0 >= 0 }
   claim @total == old @total + free_among(blocks, capacity, first, end)
   claim every key: (Int, Int) {
     @by_length.has(key)
@@ -255,16 +256,6 @@ spec fn free_among(blocks: [Block], capacity: Size, first: Size, end: Int) -> In
   end_of_gap(blocks, capacity, end - 1)
     - start_of_gap(blocks, first)
     - bytes_of(blocks[first..end - 1])
-}
-
-proof fn gaps_keep_order(blocks: [Block], capacity: Size) {
-  require every block in blocks { block.length > 0 }
-  require every gap in 0..=blocks.size { key_of(blocks, capacity, gap).0 >= 0 }
-  claim are_in_order(blocks, 0, capacity)
-
-  prove every j in 0..=blocks.size {
-    every i in 0..j { blocks[i].end() <= end_of_gap(blocks, capacity, j) }
-  }
 }
 
 proof fn every_gap_is_indexed(layout: Layout) {

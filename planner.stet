@@ -247,19 +247,19 @@ spec fn bytes_below(layout: Layout, end: Int) -> Int {
   }
 }
 
-spec fn bytes_in(layout: Layout, first: Int, end: Int) -> Int {
+pub spec fn bytes_in(layout: Layout, first: Int, end: Int) -> Int {
   bytes_below(layout, end) - bytes_below(layout, first)
 }
 
-spec fn floor_of(layout: Layout, first: Int) -> Int {
+pub spec fn floor_of(layout: Layout, first: Int) -> Int {
   if layout.blocks.get(first - 1) is some(below) { below.base + below.length } else { 0 }
 }
 
-spec fn ceiling_of(layout: Layout, end: Int) -> Int {
+pub spec fn ceiling_of(layout: Layout, end: Int) -> Int {
   if layout.blocks.get(end) is some(above) { above.base } else { layout.capacity }
 }
 
-spec fn has_no_lock(layout: Layout, first: Int, end: Int) -> Bool {
+pub spec fn has_no_lock(layout: Layout, first: Int, end: Int) -> Bool {
   every i in 0..layout.blocks.size {
     if first <= i < end { not layout.blocks[i].is_locked }
   }

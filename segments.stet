@@ -8,8 +8,8 @@ pub module
 
 import cost
 import ./descriptors { Table }
-import ./layout { Layout }
-import ./planner { Candidates, Plan }
+import ./layout { Layout, are_in_order, bytes_of }
+import ./planner { Candidates, Plan, ceiling_of, floor_of, has_no_lock }
 
 pub type Segment = descriptors.Segment
 pub type Descriptor = descriptors.Descriptor
@@ -89,10 +89,21 @@ pub type Memory {
   // The backing store. It has the bytes of each absent segment that has ever been touched.
   images: Map<Segment, List<u8>> = Map(),
 }
+  claim @core.size == @layout.capacity
+  // The map and the descriptors agree on which segments are present, and on their bases, lengths
+  // and locks.
+  claim agree(@table, @layout.blocks)
+  claim keeps_locked_segments_in(@table)
   // These cover each method that's added later too. `buffer` only lends a part of the core.
   claim every method except [buffer] { @table.keeps_deleted(old @table) }
-  claim every method except [buffer, delete, resize] { @table.keeps_lengths(old @table) }
+  claim every method except [buffer, delete, resize, grow, shrink] {
+    @table.keeps_lengths(old @table)
+  }
   claim every method except [buffer, unlock] { @table.keeps_locked(old @table) }
+  // This sets no limit. It keeps the proof of an ordinary access's steps out of the other methods.
+  claim every method except [buffer] {
+    if succeeds { cost.steps() >= 0 }
+  }
 
 pub fn Memory.new(capacity: Size) -> Memory {
   Memory { core: List.filled(capacity, u8(0)), layout: Layout.new(capacity) }
@@ -134,13 +145,12 @@ pub fn Memory.resize(edit self, segment: Segment, length: Int) fails Fault {
 
   if not descriptor.is_present() {
     if edit @images.get(segment) is some(image) { image.truncate(length) }
+    @table.set_length(segment, length)
   } else if length > descriptor.length {
     @grow(@layout.position_of(descriptor.base), length)
   } else {
     @shrink(@layout.position_of(descriptor.base), length)
   }
-
-  @table.set_length(segment, length)
 }
 
 // Sends a segment to the backing store now, if it's present. It comes back when it's next touched.
@@ -158,6 +168,9 @@ pub fn Memory.swap_out(edit self, segment: Segment) fails Fault {
 pub fn Memory.compact(edit self) {
   var first = 0
   for at in 0..=@layout.blocks.size {
+    invariant @layout.blocks.size == old @layout.blocks.size
+    invariant 0 <= first <= at and has_no_lock(@layout, first, at)
+
     if at == @layout.blocks.size or @layout.blocks[at].is_locked {
       @slide_down(first, at)
       first = at + 1
@@ -269,7 +282,7 @@ pub fn Memory.lock(edit self, segment: Segment) -> Transfer fails Fault {
   descriptor = @descriptor(segment) else fail :no_such_segment
   base = @translate(segment, 0, descriptor.length)
   @table.add_lock(segment)
-  @show_lock_in_layout(segment)
+  show_lock(edit @layout, @table, segment)
   Transfer { segment, base, length: descriptor.length }
 }
 
@@ -284,7 +297,7 @@ pub fn Memory.unlock(edit self, take transfer: Transfer) {
   }
 
   @table.remove_lock(transfer.segment)
-  @show_lock_in_layout(transfer.segment)
+  show_lock(edit @layout, @table, transfer.segment)
 }
 
 // Returns a transfer's bytes, to read or change in place. As a device would, it finds them by their
@@ -303,9 +316,23 @@ fn Memory.is_held_for(self, transfer: Transfer) -> Bool {
     and (transfer.length == 0 or descriptor.base == transfer.base)
 }
 
-fn Memory.show_lock_in_layout(edit self, segment: Segment) {
-  if @descriptor(segment) is some(descriptor) and descriptor.is_present() {
-    @layout.set_locked(@layout.position_of(descriptor.base), descriptor.is_locked())
+fn show_lock(edit map: Layout, table: Table, segment: Segment) {
+  proved require if block_of(table, segment) is some(now) {
+    any block in map.blocks { block.base == now.base }
+  }
+
+  claim map.capacity == old map.capacity and map.blocks.size == old map.blocks.size
+  claim every i, was in old map.blocks {
+    map.blocks[i]
+      == if block_of(table, segment) is some(now) and now.base == was.base {
+        Block { ..was, is_locked: now.is_locked }
+      } else {
+        was
+      }
+  }
+
+  if table.find(segment) is some(descriptor) and descriptor.is_present() {
+    map.set_locked(map.position_of(descriptor.base), descriptor.is_locked())
   }
 }
 
@@ -315,6 +342,7 @@ inline fn Memory.translate(edit self, segment: Segment, offset: Int, count: Int)
     fails Fault {
   claim if (old self).has_present(segment) { made_one_lookup() }
   claim if succeeds and (old self).has_present(segment) { cost.steps() <= 0 }
+  claim if succeeds and count > 0 { @present_address(segment, offset, count) == result }
 
   descriptor = @descriptor(segment) else fail :no_such_segment
   if offset < 0 or count < 0 or offset > descriptor.length - count { fail :out_of_bounds }
@@ -327,12 +355,14 @@ inline fn Memory.translate(edit self, segment: Segment, offset: Int, count: Int)
 
 // Makes an absent segment present, and returns its base.
 fn Memory.bring_in(edit self, segment: Segment, length: Size) -> Size fails Fault {
-  // This sets no limit. It keeps the proof of an ordinary access from counting the steps in here.
-  claim if succeeds { cost.steps() >= 0 }
+  proved require @is_waiting(segment, length)
+  claim if succeeds {
+    block_of(@table, segment) == Block { segment, base: result, length }
+  }
 
   candidates = planner.weigh(@layout, length)
   plan = candidates.cheapest() else fail :no_room
-  @make_room(plan)
+  @make_room(plan, length)
 
   image = @images.swap_remove(segment) else []
   block = Block { segment, base: plan.base, length }
@@ -346,22 +376,39 @@ fn Memory.bring_in(edit self, segment: Segment, length: Size) -> Size fails Faul
 }
 
 fn Memory.grow(edit self, at: Size, length: Size) fails Fault {
+  proved require at < @layout.blocks.size and not @layout.blocks[at].is_locked
+  spec segment = (old @layout).blocks[at].segment
+  claim if succeeds { @descriptor(segment) is some(now) and now.length == length }
+  claim if fails { identical(@table, old @table) }
+  claim @keeps_other_lengths(old self, segment)
+
   block = @layout.blocks[at]
   @layout.remove(at)
   candidates = planner.weigh_growth(@layout, block, length)
   plan = candidates.cheapest() else {
-    @layout.insert(block)
+    @layout.replace(at, at, [block])
+    prove @layout.blocks == old @layout.blocks
     fail :no_room
   }
 
-  @make_room(plan)
-  moved = @move_block(block, plan.base)
+  // It's out of the map until it's settled again, though its bytes are still in the core.
+  @table.mark_absent(block.segment)
+  @table.set_length(block.segment, length)
+  @make_room(plan, length)
+  moved = move_bytes(edit @core, edit @traffic, block, plan.base)
   @settle(Block { ..moved, length }, block.length)
   @last_decision = decision(block.segment, plan, candidates)
 }
 
 fn Memory.shrink(edit self, at: Size, length: Size) {
+  proved require at < @layout.blocks.size and not @layout.blocks[at].is_locked
+  proved require length <= @layout.blocks[at].length
+  spec segment = (old @layout).blocks[at].segment
+  claim @descriptor(segment) is some(now) and now.length == length
+  claim @keeps_other_lengths(old self, segment)
+
   block = @layout.blocks[at]
+  @table.set_length(block.segment, length)
   if length > 0 {
     @layout.replace(at, at + 1, [Block { ..block, length }])
   } else {
@@ -383,16 +430,27 @@ fn decision(segment: Segment, plan: Plan, candidates: Candidates) -> Decision {
 // Gives a block to its segment. Only the first `filled` bytes are the segment's own so far, and the
 // rest are cleared of whatever the last owner left.
 fn Memory.settle(edit self, block: Block, filled: Size) {
+  proved require @is_waiting(block.segment, block.length) and not block.is_locked
+  proved require @layout.is_free(block.base, block.length)
+  claim block_of(@table, block.segment) == block
+
   @core[block.base + filled..block.end()].fill(0)
   @layout.insert(block)
   @table.place(block.segment, block.base)
 }
 
-fn Memory.make_room(edit self, plan: Plan) {
+fn Memory.make_room(edit self, plan: Plan, _need: Size) {
+  proved require planner.clears_room(@layout, plan, _need)
+  claim @layout.is_free(plan.base, _need)
+  claim has_only_moved_unlocked(@table, old @table)
+
   match plan.method {
     :fit => {}
     :slide => {
+      proof planner.bytes_in_is_a_sum(@layout, plan.first, plan.split)
+      proof planner.bytes_in_is_a_sum(@layout, plan.split, plan.end)
       @slide_down(plan.first, plan.split)
+      prove @layout.blocks[plan.split..plan.end] == (old @layout).blocks[plan.split..plan.end]
       @slide_up(plan.split, plan.end)
     }
     :swap_out => @swap_out_group(plan.first, plan.end)
@@ -401,9 +459,25 @@ fn Memory.make_room(edit self, plan: Plan) {
 
 // Packs the blocks in first..end against whatever is below them.
 fn Memory.slide_down(edit self, first: Size, end: Size) {
+  proved require @can_move(first, end)
+  claim @has_only_slid(old self, first, end)
+  claim floor_of(@layout, end)
+    == floor_of(old @layout, first) + bytes_of((old @layout).blocks[first..end])
+
   var group = copy @layout.blocks[first..end], floor = @layout.gap_start(first)
-  for edit block in group {
-    block = @move_block(block, floor)
+  for i, edit block in group {
+    spec blocks = @layout.blocks[..first] + group + @layout.blocks[end..]
+
+    invariant group.size == end - first and group[i..] == @layout.blocks[first + i..end]
+    invariant floor == floor_of(@layout, first) + bytes_of(@layout.blocks[first..first + i])
+    invariant floor <= floor_of(@layout, first + i)
+    invariant floor == if i == 0 { floor_of(@layout, first) } else { group[i - 1].end() }
+    invariant are_in_order(blocks, 0, @core.size)
+    invariant agree(@table, blocks)
+    invariant has_only_moved_unlocked(@table, old @table)
+
+    block = move_bytes(edit @core, edit @traffic, block, floor)
+    @table.place(block.segment, block.base)
     floor = block.end()
   }
 
@@ -412,26 +486,49 @@ fn Memory.slide_down(edit self, first: Size, end: Size) {
 
 // Packs the blocks in first..end against whatever is above them.
 fn Memory.slide_up(edit self, first: Size, end: Size) {
+  proved require @can_move(first, end)
+  claim @has_only_slid(old self, first, end)
+  claim ceiling_of(@layout, first)
+    == ceiling_of(old @layout, end) - bytes_of((old @layout).blocks[first..end])
+
   var group = copy @layout.blocks[first..end], ceiling = @layout.gap_end(end)
-  for edit block in reverse group {
-    block = @move_block(block, ceiling - block.length)
+  for i, edit block in reverse group {
+    spec blocks = @layout.blocks[..first] + group + @layout.blocks[end..]
+
+    invariant group.size == end - first and group[..i] == @layout.blocks[first..first + i]
+    invariant ceiling == ceiling_of(@layout, end) - bytes_of(@layout.blocks[first + i..end])
+    invariant ceiling >= ceiling_of(@layout, first + i)
+    invariant ceiling == if i == group.size { ceiling_of(@layout, end) } else { group[i].base }
+    invariant are_in_order(blocks, 0, @core.size)
+    invariant agree(@table, blocks)
+    invariant has_only_moved_unlocked(@table, old @table)
+
+    block = move_bytes(edit @core, edit @traffic, block, ceiling - block.length)
+    @table.place(block.segment, block.base)
     ceiling = block.base
   }
 
   @layout.replace(first, end, group)
 }
 
-// Moves a segment's bytes and mends its descriptor. The caller puts the result in the layout.
-fn Memory.move_block(edit self, block: Block, base: Size) -> Block {
+// Copies a block's bytes to a new base. The caller mends its descriptor and the layout.
+fn move_bytes(edit core: [u8], edit traffic: Traffic, block: Block, base: Size) -> Block {
   if base == block.base { return block }
-  @table.place(block.segment, base)
-  @core.copy_items(block.base, base, block.length)
-  @traffic.slid += block.length
+  core.copy_items(block.base, base, block.length)
+  traffic.slid += block.length
   Block { ..block, base }
 }
 
 fn Memory.swap_out_group(edit self, first: Size, end: Size) {
-  for block in @layout.blocks[first..end] {
+  proved require @can_move(first, end)
+  claim @layout.blocks == (old @layout).blocks[..first] + (old @layout).blocks[end..]
+  claim has_only_moved_unlocked(@table, old @table)
+
+  for at in first..end {
+    invariant agree(@table, @layout.blocks[..first] + @layout.blocks[at..])
+    invariant has_only_moved_unlocked(@table, old @table)
+
+    block = @layout.blocks[at]
     @table.mark_absent(block.segment)
     @images[block.segment] = copy @core[block.base..block.end()]
     @traffic.swapped_out += block.length
@@ -474,3 +571,53 @@ spec fn Memory.has_present(self, segment: Segment) -> Bool {
 // An access claims this beside a limit on its steps, which rules out a search or a sweep. A step is
 // one pass of a loop, or 16 bytes that are copied.
 spec fn made_one_lookup() -> Bool { Table.find.calls.size == 1 }
+
+// The block that a segment's descriptor says it has, if it's present.
+spec fn block_of(table: Table, segment: Segment) -> Block? {
+  found = try table.find(segment)
+  if not found.is_present() { return none }
+  Block { segment, base: found.base, length: found.length, is_locked: found.is_locked() }
+}
+
+spec fn agree(table: Table, blocks: [Block]) -> Bool {
+  (every block in blocks { block_of(table, block.segment) == block }) and every segment: Segment {
+    if block_of(table, segment) is some(block) { blocks.has(block) }
+  }
+}
+
+spec fn keeps_locked_segments_in(table: Table) -> Bool {
+  every segment: Segment {
+    if table.find(segment) is some(found) and found.is_locked() {
+      found.is_present() or found.length == 0
+    }
+  }
+}
+
+// Whether a segment is absent, and needs `length` bytes.
+spec fn Memory.is_waiting(self, segment: Segment, length: Int) -> Bool {
+  @descriptor(segment) is some(found)
+    and not found.is_present()
+    and found.length == length
+    and length > 0
+}
+
+// No descriptor has changed, except that an unlocked segment may have slid or gone out.
+spec fn has_only_moved_unlocked(table: Table, earlier: Table) -> Bool {
+  table.keeps_deleted(earlier) and every segment: Segment {
+    if earlier.find(segment) is some(was) and was.is_present() and not was.is_locked() {
+      table.find(segment) is some(now) and now.length == was.length and not now.is_locked()
+    } else {
+      table.find(segment) == earlier.find(segment)
+    }
+  }
+}
+
+spec fn Memory.can_move(self, first: Size, end: Size) -> Bool {
+  first <= end <= @layout.blocks.size and has_no_lock(@layout, first, end)
+}
+
+spec fn Memory.has_only_slid(self, earlier: Memory, first: Size, end: Size) -> Bool {
+  has_only_moved_unlocked(@table, earlier.table)
+    and @layout.blocks.size == earlier.layout.blocks.size
+    and every i, block in @layout.blocks { first <= i < end or block == earlier.layout.blocks[i] }
+}

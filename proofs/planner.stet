@@ -76,7 +76,7 @@ proof fn add_up_what_is_in_the_way(
   }
 }
 
-proof fn bytes_in_is_a_sum(layout: Layout, first: Int, end: Int) {
+pub proof fn bytes_in_is_a_sum(layout: Layout, first: Int, end: Int) {
   require 0 <= first <= end <= layout.blocks.size
   decreases end
   claim bytes_in(layout, first, end) == layout.blocks[first..end].sum(block => Int(block.length))
