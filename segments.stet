@@ -102,6 +102,10 @@ pub type Memory {
     @table.keeps_lengths(old @table)
   }
   claim every method except [buffer, unlock] { @table.keeps_locked(old @table) }
+  // A call that faults changes nothing. A growth has a claim of its own for that.
+  claim every method except [buffer, resize, grow] {
+    if fails { identical(self, old self) }
+  }
   // This sets no limit. It keeps the proof of an ordinary access's steps out of the other methods.
   claim every method except [buffer] {
     if succeeds { cost.steps() >= 0 }
@@ -113,6 +117,7 @@ pub fn Memory.new(capacity: Size) -> Memory {
 
 // Makes a segment of zeros. It takes up no memory until it's first touched.
 pub fn Memory.create(edit self, length: Int) -> Segment fails Fault {
+  claim (fails :bad_length) == (length < 0 or length > @core.size)
   claim if succeeds { @descriptor(result) is some(new) and new.length == length }
   claim if succeeds {
     (old self).descriptor(result) is none and not (old @table).is_deleted(result)
@@ -138,7 +143,12 @@ pub fn Memory.delete(edit self, segment: Segment) fails Fault {
 // present segment gets its room at once, and an absent one when it's next touched.
 pub fn Memory.resize(edit self, segment: Segment, length: Int) fails Fault {
   claim if succeeds { @descriptor(segment) is some(now) and now.length == length }
-  claim if fails { identical(@table, old @table) }
+  claim if fails :no_room {
+    @has_only_reindexed(old self)
+  } else if fails {
+    identical(self, old self)
+  }
+
   claim @keeps_other_lengths(old self, segment)
 
   descriptor = @descriptor(segment) else fail :no_such_segment
@@ -157,6 +167,9 @@ pub fn Memory.resize(edit self, segment: Segment, length: Int) fails Fault {
 
 // Sends a segment to the backing store now, if it's present. It comes back when it's next touched.
 pub fn Memory.swap_out(edit self, segment: Segment) fails Fault {
+  claim succeeds == ((old self).descriptor(segment) is some(found) and not found.is_locked())
+  claim if succeeds { not @has_present(segment) }
+
   descriptor = @descriptor(segment) else fail :no_such_segment
   if descriptor.is_locked() { fail :locked }
   if descriptor.is_present() {
@@ -381,7 +394,7 @@ fn Memory.grow(edit self, at: Size, length: Size) fails Fault {
   proved require at < @layout.blocks.size and not @layout.blocks[at].is_locked
   spec segment = (old @layout).blocks[at].segment
   claim if succeeds { @descriptor(segment) is some(now) and now.length == length }
-  claim if fails { identical(@table, old @table) }
+  claim if fails { fails :no_room and @has_only_reindexed(old self) }
   claim @keeps_other_lengths(old self, segment)
 
   block = @layout.blocks[at]
