@@ -101,6 +101,7 @@ pub fn Layout.insert(edit self, block: Block) {
   proved require block.length > 0 and @is_free(block.base, block.length)
   spec at = (old self).position_of(block.base)
   claim @blocks == (old @blocks)[..at] + [block] + (old @blocks)[at..]
+  claim @blocks.has(block) and every other in old @blocks { @blocks.has(other) }
 
   gap = @position_of(block.base)
   @replace(gap, gap, [block])
@@ -121,6 +122,8 @@ pub fn Layout.replace(edit self, first: Size, end: Size, take blocks: List<Block
   proved require first <= end <= @blocks.size
   proved require are_in_order(blocks, @gap_start(first), @gap_end(end))
   claim @blocks == (old @blocks)[..first] + blocks + (old @blocks)[end..]
+  claim every block in blocks { @blocks.has(block) }
+  claim every i, block in old @blocks { first <= i < end or @blocks.has(block) }
 
   proof unfold @gaps.is_index_of(@blocks, @capacity)
   new_end = first + blocks.size

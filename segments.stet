@@ -6,7 +6,7 @@
 
 pub module
 
-part terms
+part terms, proofs/segments
 
 import cost
 import ./descriptors { Table }
@@ -96,12 +96,28 @@ pub type Memory {
   // and locks.
   claim agree(@table, @layout.blocks)
   claim keeps_locked_segments_in(@table)
+  claim are_images_of_absent_segments(@table, @images)
   // These cover each method that's added later too. `buffer` only lends a part of the core.
   claim every method except [buffer] { @table.keeps_deleted(old @table) }
   claim every method except [buffer, delete, resize, grow, shrink] {
     @table.keeps_lengths(old @table)
   }
   claim every method except [buffer, unlock] { @table.keeps_locked(old @table) }
+  // However a segment moves, it keeps its bytes. Each exception says which bytes it changes.
+  claim every method except [
+    buffer,
+    create,
+    delete,
+    resize,
+    grow,
+    shrink,
+    settle,
+    resettle,
+    store,
+    store_word,
+    write,
+  ] { @keeps_bytes(old self) }
+  claim every pub method except [buffer, store, store_word, write] { @keeps_locked_bytes(old self) }
   // A call that faults changes nothing. A growth has a claim of its own for that.
   claim every method except [buffer, resize, grow] {
     if fails { identical(self, old self) }
@@ -117,6 +133,11 @@ pub fn Memory.new(capacity: Size) -> Memory {
 
 // Makes a segment of zeros. It takes up no memory until it's first touched.
 pub fn Memory.create(edit self, length: Int) -> Segment fails Fault {
+  claim if succeeds { @keeps_other_bytes(old self, result) }
+  claim if succeeds {
+    every offset in 0..length { @byte_at(result, offset) == 0 }
+  }
+
   claim (fails :bad_length) == (length < 0 or length > @core.size)
   claim if succeeds { @descriptor(result) is some(new) and new.length == length }
   claim if succeeds {
@@ -128,6 +149,7 @@ pub fn Memory.create(edit self, length: Int) -> Segment fails Fault {
 }
 
 pub fn Memory.delete(edit self, segment: Segment) fails Fault {
+  claim @keeps_other_bytes(old self, segment)
   claim succeeds == ((old self).descriptor(segment) is some(found) and not found.is_locked())
   claim if succeeds { @table.is_deleted(segment) }
   claim @keeps_other_lengths(old self, segment)
@@ -142,6 +164,7 @@ pub fn Memory.delete(edit self, segment: Segment) fails Fault {
 // Changes a segment's length, and keeps the bytes that are still inside it. New bytes are zeros. A
 // present segment gets its room at once, and an absent one when it's next touched.
 pub fn Memory.resize(edit self, segment: Segment, length: Int) fails Fault {
+  claim if succeeds { @has_resized(old self, segment, length) }
   claim if succeeds { @descriptor(segment) is some(now) and now.length == length }
   claim if fails :no_room {
     @has_only_reindexed(old self)
@@ -208,6 +231,7 @@ pub fn Memory.gaps(self) -> Gaps {
 }
 
 pub inline fn Memory.load(edit self, segment: Segment, offset: Int) -> u8 fails Fault {
+  claim if succeeds { @holds(segment, offset, [result]) }
   claim if not (old self).is_inside(segment, offset, 1) { fails and identical(self, old self) }
   claim if (old self).present_address(segment, offset, 1) is some(at) {
     succeeds and result == @core[at] and identical(self, old self)
@@ -221,6 +245,7 @@ pub inline fn Memory.load(edit self, segment: Segment, offset: Int) -> u8 fails 
 }
 
 pub inline fn Memory.store(edit self, segment: Segment, offset: Int, byte: u8) fails Fault {
+  claim if succeeds { @has_stored(old self, segment, offset, [byte]) }
   claim if not (old self).is_inside(segment, offset, 1) { fails and identical(self, old self) }
   claim if (old self).present_address(segment, offset, 1) is some(at) {
     succeeds and @has_only_written(old self, at, [byte])
@@ -235,6 +260,7 @@ pub inline fn Memory.store(edit self, segment: Segment, offset: Int, byte: u8) f
 
 // A word is eight bytes in little-endian order, and needn't be aligned.
 pub inline fn Memory.load_word(edit self, segment: Segment, offset: Int) -> u64 fails Fault {
+  claim if succeeds { @holds(segment, offset, result.le_bytes()) }
   claim if not (old self).is_inside(segment, offset, 8) { fails and identical(self, old self) }
   claim if (old self).present_address(segment, offset, 8) is some(at) {
     succeeds and result == @core.load_le64(at) and identical(self, old self)
@@ -248,6 +274,7 @@ pub inline fn Memory.load_word(edit self, segment: Segment, offset: Int) -> u64 
 }
 
 pub inline fn Memory.store_word(edit self, segment: Segment, offset: Int, word: u64) fails Fault {
+  claim if succeeds { @has_stored(old self, segment, offset, word.le_bytes()) }
   claim if not (old self).is_inside(segment, offset, 8) { fails and identical(self, old self) }
   claim if (old self).present_address(segment, offset, 8) is some(at) {
     succeeds and @has_only_written(old self, at, word.le_bytes())
@@ -261,6 +288,7 @@ pub inline fn Memory.store_word(edit self, segment: Segment, offset: Int, word: 
 }
 
 pub fn Memory.read(edit self, segment: Segment, offset: Int, count: Int) -> List<u8> fails Fault {
+  claim if succeeds { result.size == count and @holds(segment, offset, result) }
   claim if not (old self).is_inside(segment, offset, count) { fails and identical(self, old self) }
   claim if (old self).present_address(segment, offset, count) is some(at) {
     succeeds and result == @core[at..at + count] and identical(self, old self)
@@ -274,6 +302,7 @@ pub fn Memory.read(edit self, segment: Segment, offset: Int, count: Int) -> List
 }
 
 pub fn Memory.write(edit self, segment: Segment, offset: Int, bytes: [u8]) fails Fault {
+  claim if succeeds { @has_stored(old self, segment, offset, bytes) }
   claim if not (old self).is_inside(segment, offset, bytes.size) {
     fails and identical(self, old self)
   }
@@ -393,6 +422,7 @@ fn Memory.bring_in(edit self, segment: Segment, length: Size) -> Size fails Faul
 fn Memory.grow(edit self, at: Size, length: Size) fails Fault {
   proved require at < @layout.blocks.size and not @layout.blocks[at].is_locked
   spec segment = (old @layout).blocks[at].segment
+  claim if succeeds { @has_resized(old self, segment, length) }
   claim if succeeds { @descriptor(segment) is some(now) and now.length == length }
   claim if fails { fails :no_room and @has_only_reindexed(old self) }
   claim @keeps_other_lengths(old self, segment)
@@ -409,26 +439,46 @@ fn Memory.grow(edit self, at: Size, length: Size) fails Fault {
   // It's out of the map until it's settled again, though its bytes are still in the core.
   @table.mark_absent(block.segment)
   @table.set_length(block.segment, length)
-  @make_room(plan, length)
-  moved = move_bytes(edit @core, edit @traffic, block, plan.base)
-  @settle(Block { ..moved, length }, block.length)
+  proof removal_keeps_agreement(@table, old self, at)
+  prove @keeps_other_bytes(old self, segment)
+  @resettle(block, length, plan)
   @last_decision = decision(block.segment, plan, candidates)
+}
+
+// Carries out the plan for a growing segment, whose bytes are still in the block that it had.
+fn Memory.resettle(edit self, block: Block, length: Size, plan: Plan) {
+  proved require @is_waiting(block.segment, length) and not @images.has(block.segment)
+  proved require @layout.is_free(block.base, block.length) and not block.is_locked
+  proved require 0 < block.length < length
+  proved require planner.clears_room_around(@layout, plan, block, length)
+  claim block_of(@table, block.segment) is some(now) and now.base == plan.base
+  claim @has_settled(old self, block.segment, length, block.base, block.length)
+
+  @make_room(plan, length)
+  prove every at in block.base..block.end() { @core[at] == (old @core)[at] }
+  moved = move_bytes(edit @core, edit @traffic, block, plan.base)
+  prove @keeps_bytes(old self)
+  @settle(Block { ..moved, length }, block.length)
 }
 
 fn Memory.shrink(edit self, at: Size, length: Size) {
   proved require at < @layout.blocks.size and not @layout.blocks[at].is_locked
   proved require length <= @layout.blocks[at].length
   spec segment = (old @layout).blocks[at].segment
+  claim @has_resized(old self, segment, length)
   claim @descriptor(segment) is some(now) and now.length == length
   claim @keeps_other_lengths(old self, segment)
 
   block = @layout.blocks[at]
+  prove every i, other in @layout.blocks { i == at or other.segment != segment }
   @table.set_length(block.segment, length)
   if length > 0 {
     @layout.replace(at, at + 1, [Block { ..block, length }])
+    prove @layout.blocks == (old @layout).blocks.with_item_at(at, Block { ..block, length })
   } else {
     @layout.remove(at)
     @table.mark_absent(block.segment)
+    proof removal_keeps_agreement(@table, old self, at)
   }
 }
 
@@ -447,6 +497,8 @@ fn decision(segment: Segment, plan: Plan, candidates: Candidates) -> Decision {
 fn Memory.settle(edit self, block: Block, filled: Size) {
   proved require @is_waiting(block.segment, block.length) and not block.is_locked
   proved require @layout.is_free(block.base, block.length)
+  proved require not @images.has(block.segment)
+  claim @has_settled(old self, block.segment, block.length, block.base, filled)
   claim block_of(@table, block.segment) == block
 
   @core[block.base + filled..block.end()].fill(0)
@@ -456,6 +508,15 @@ fn Memory.settle(edit self, block: Block, filled: Size) {
 
 fn Memory.make_room(edit self, plan: Plan, _need: Size) {
   proved require planner.clears_room(@layout, plan, _need)
+  claim @keeps_images(old self)
+
+  // A growing segment's bytes are safe meanwhile, since they lie in none of these two stretches.
+  claim every at in 0..@core.size {
+    floor_of(old @layout, plan.first) <= at < floor_of(old @layout, plan.split)
+      or ceiling_of(old @layout, plan.split) <= at < ceiling_of(old @layout, plan.end)
+      or @core[at] == (old @core)[at]
+  }
+
   claim @layout.is_free(plan.base, _need)
   claim has_only_moved_unlocked(@table, old @table)
 
@@ -475,6 +536,7 @@ fn Memory.make_room(edit self, plan: Plan, _need: Size) {
 // Packs the blocks in first..end against whatever is below them.
 fn Memory.slide_down(edit self, first: Size, end: Size) {
   proved require @can_move(first, end)
+  claim differs_only_in(@core, old @core, floor_of(old @layout, first), floor_of(old @layout, end))
   claim @has_only_slid(old self, first, end)
   claim floor_of(@layout, end)
     == floor_of(old @layout, first) + bytes_of((old @layout).blocks[first..end])
@@ -490,6 +552,8 @@ fn Memory.slide_down(edit self, first: Size, end: Size) {
     invariant are_in_order(blocks, 0, @core.size)
     invariant agree(@table, blocks)
     invariant has_only_moved_unlocked(@table, old @table)
+    invariant has_bytes_of(@table, @core, @images, old self)
+    invariant differs_only_in(@core, old @core, floor_of(@layout, first), floor)
 
     block = move_bytes(edit @core, edit @traffic, block, floor)
     @table.place(block.segment, block.base)
@@ -502,6 +566,12 @@ fn Memory.slide_down(edit self, first: Size, end: Size) {
 // Packs the blocks in first..end against whatever is above them.
 fn Memory.slide_up(edit self, first: Size, end: Size) {
   proved require @can_move(first, end)
+  claim differs_only_in(
+    @core,
+    old @core,
+    ceiling_of(old @layout, first),
+    ceiling_of(old @layout, end),
+  )
   claim @has_only_slid(old self, first, end)
   claim ceiling_of(@layout, first)
     == ceiling_of(old @layout, end) - bytes_of((old @layout).blocks[first..end])
@@ -517,6 +587,8 @@ fn Memory.slide_up(edit self, first: Size, end: Size) {
     invariant are_in_order(blocks, 0, @core.size)
     invariant agree(@table, blocks)
     invariant has_only_moved_unlocked(@table, old @table)
+    invariant has_bytes_of(@table, @core, @images, old self)
+    invariant differs_only_in(@core, old @core, ceiling, ceiling_of(@layout, end))
 
     block = move_bytes(edit @core, edit @traffic, block, ceiling - block.length)
     @table.place(block.segment, block.base)
@@ -528,6 +600,12 @@ fn Memory.slide_up(edit self, first: Size, end: Size) {
 
 // Copies a block's bytes to a new base. The caller mends its descriptor and the layout.
 fn move_bytes(edit core: [u8], edit traffic: Traffic, block: Block, base: Size) -> Block {
+  claim result == Block { ..block, base }
+  claim differs_only_in(core, old core, base, base + block.length)
+  claim every at in base..base + block.length {
+    core.get(at) == (old core).get(at - base + block.base)
+  }
+
   if base == block.base { return block }
   core.copy_items(block.base, base, block.length)
   traffic.slid += block.length
@@ -536,12 +614,19 @@ fn move_bytes(edit core: [u8], edit traffic: Traffic, block: Block, base: Size) 
 
 fn Memory.swap_out_group(edit self, first: Size, end: Size) {
   proved require @can_move(first, end)
+  claim @keeps_images(old self)
   claim @layout.blocks == (old @layout).blocks[..first] + (old @layout).blocks[end..]
   claim has_only_moved_unlocked(@table, old @table)
 
   for at in first..end {
     invariant agree(@table, @layout.blocks[..first] + @layout.blocks[at..])
     invariant has_only_moved_unlocked(@table, old @table)
+    invariant every segment: Segment {
+      (old self).has_present(segment) or @images.has(segment) == (old @images).has(segment)
+    }
+
+    invariant are_images_of_absent_segments(@table, @images)
+    invariant has_bytes_of(@table, @core, @images, old self)
 
     block = @layout.blocks[at]
     @table.mark_absent(block.segment)
