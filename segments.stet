@@ -118,6 +118,8 @@ pub type Memory {
     write,
   ] { @keeps_bytes(old self) }
   claim every pub method except [buffer, store, store_word, write] { @keeps_locked_bytes(old self) }
+  // Whichever call brings a segment in, it moves the fewest bytes that it can.
+  claim every pub method except [buffer] { @has_made_room_for_arrivals(old self) }
   // A call that faults changes nothing. A growth has a claim of its own for that.
   claim every method except [buffer, resize, grow] {
     if fails { identical(self, old self) }
@@ -164,6 +166,20 @@ pub fn Memory.delete(edit self, segment: Segment) fails Fault {
 // Changes a segment's length, and keeps the bytes that are still inside it. New bytes are zeros. A
 // present segment gets its room at once, and an absent one when it's next touched.
 pub fn Memory.resize(edit self, segment: Segment, length: Int) fails Fault {
+  claim if (old self).descriptor(segment) is some(was)
+      and not was.is_locked()
+      and 0 <= length <= @core.size {
+    if was.is_present() and length > was.length {
+      if succeeds {
+        @has_made_room(old self, segment)
+      } else {
+        fails :no_room and @has_no_room(length)
+      }
+    } else {
+      succeeds and @traffic == old @traffic
+    }
+  }
+
   claim if succeeds { @has_resized(old self, segment, length) }
   claim if succeeds { @descriptor(segment) is some(now) and now.length == length }
   claim if fails :no_room {
@@ -208,6 +224,7 @@ pub fn Memory.compact(edit self) {
   for at in 0..=@layout.blocks.size {
     invariant @layout.blocks.size == old @layout.blocks.size
     invariant 0 <= first <= at and has_no_lock(@layout, first, at)
+    invariant has_only_moved_unlocked(@table, old @table)
 
     if at == @layout.blocks.size or @layout.blocks[at].is_locked {
       @slide_down(first, at)
@@ -231,6 +248,7 @@ pub fn Memory.gaps(self) -> Gaps {
 }
 
 pub inline fn Memory.load(edit self, segment: Segment, offset: Int) -> u8 fails Fault {
+  claim if fails and @is_inside(segment, offset, 1) { fails :no_room and @is_shut_out(segment) }
   claim if succeeds { @holds(segment, offset, [result]) }
   claim if not (old self).is_inside(segment, offset, 1) { fails and identical(self, old self) }
   claim if (old self).present_address(segment, offset, 1) is some(at) {
@@ -245,6 +263,7 @@ pub inline fn Memory.load(edit self, segment: Segment, offset: Int) -> u8 fails 
 }
 
 pub inline fn Memory.store(edit self, segment: Segment, offset: Int, byte: u8) fails Fault {
+  claim if fails and @is_inside(segment, offset, 1) { fails :no_room and @is_shut_out(segment) }
   claim if succeeds { @has_stored(old self, segment, offset, [byte]) }
   claim if not (old self).is_inside(segment, offset, 1) { fails and identical(self, old self) }
   claim if (old self).present_address(segment, offset, 1) is some(at) {
@@ -260,6 +279,7 @@ pub inline fn Memory.store(edit self, segment: Segment, offset: Int, byte: u8) f
 
 // A word is eight bytes in little-endian order, and needn't be aligned.
 pub inline fn Memory.load_word(edit self, segment: Segment, offset: Int) -> u64 fails Fault {
+  claim if fails and @is_inside(segment, offset, 8) { fails :no_room and @is_shut_out(segment) }
   claim if succeeds { @holds(segment, offset, result.le_bytes()) }
   claim if not (old self).is_inside(segment, offset, 8) { fails and identical(self, old self) }
   claim if (old self).present_address(segment, offset, 8) is some(at) {
@@ -274,6 +294,7 @@ pub inline fn Memory.load_word(edit self, segment: Segment, offset: Int) -> u64 
 }
 
 pub inline fn Memory.store_word(edit self, segment: Segment, offset: Int, word: u64) fails Fault {
+  claim if fails and @is_inside(segment, offset, 8) { fails :no_room and @is_shut_out(segment) }
   claim if succeeds { @has_stored(old self, segment, offset, word.le_bytes()) }
   claim if not (old self).is_inside(segment, offset, 8) { fails and identical(self, old self) }
   claim if (old self).present_address(segment, offset, 8) is some(at) {
@@ -288,6 +309,7 @@ pub inline fn Memory.store_word(edit self, segment: Segment, offset: Int, word: 
 }
 
 pub fn Memory.read(edit self, segment: Segment, offset: Int, count: Int) -> List<u8> fails Fault {
+  claim if fails and @is_inside(segment, offset, count) { fails :no_room and @is_shut_out(segment) }
   claim if succeeds { result.size == count and @holds(segment, offset, result) }
   claim if not (old self).is_inside(segment, offset, count) { fails and identical(self, old self) }
   claim if (old self).present_address(segment, offset, count) is some(at) {
@@ -302,6 +324,10 @@ pub fn Memory.read(edit self, segment: Segment, offset: Int, count: Int) -> List
 }
 
 pub fn Memory.write(edit self, segment: Segment, offset: Int, bytes: [u8]) fails Fault {
+  claim if fails and @is_inside(segment, offset, bytes.size) {
+    fails :no_room and @is_shut_out(segment)
+  }
+
   claim if succeeds { @has_stored(old self, segment, offset, bytes) }
   claim if not (old self).is_inside(segment, offset, bytes.size) {
     fails and identical(self, old self)
@@ -320,6 +346,7 @@ pub fn Memory.write(edit self, segment: Segment, offset: Int, bytes: [u8]) fails
 
 // Brings a segment in, and holds it still for a transfer. Several transfers may lock one segment.
 pub fn Memory.lock(edit self, segment: Segment) -> Transfer fails Fault {
+  claim if fails and @descriptor(segment) is not none { fails :no_room and @is_shut_out(segment) }
   claim if succeeds { result.segment == segment and @is_held_for(result) }
   claim if succeeds and result.length > 0 { @descriptor(segment) is some(now) and now.is_present() }
 
@@ -384,6 +411,8 @@ fn show_lock(edit map: Layout, table: Table, segment: Segment) {
 // absent, and returns their physical address.
 inline fn Memory.translate(edit self, segment: Segment, offset: Int, count: Int) -> Int
     fails Fault {
+  claim @has_made_room_for_arrivals(old self)
+  claim if fails and @is_inside(segment, offset, count) { fails :no_room and @is_shut_out(segment) }
   claim if (old self).has_present(segment) { made_one_lookup() }
   claim if succeeds and (old self).has_present(segment) { cost.steps() <= 0 }
   claim if succeeds and count > 0 { @present_address(segment, offset, count) == result }
@@ -400,10 +429,13 @@ inline fn Memory.translate(edit self, segment: Segment, offset: Int, count: Int)
 // Makes an absent segment present, and returns its base.
 fn Memory.bring_in(edit self, segment: Segment, length: Size) -> Size fails Fault {
   proved require @is_waiting(segment, length)
+  claim if fails { fails :no_room and @is_shut_out(segment) }
+  claim @has_made_room_for_arrivals(old self)
   claim if succeeds {
     block_of(@table, segment) == Block { segment, base: result, length }
   }
 
+  proof cost_of_arriving(self, segment, length)
   candidates = planner.weigh(@layout, length)
   plan = candidates.cheapest() else fail :no_room
   @make_room(plan, length)
@@ -422,6 +454,8 @@ fn Memory.bring_in(edit self, segment: Segment, length: Size) -> Size fails Faul
 fn Memory.grow(edit self, at: Size, length: Size) fails Fault {
   proved require at < @layout.blocks.size and not @layout.blocks[at].is_locked
   spec segment = (old @layout).blocks[at].segment
+  claim if succeeds { @has_made_room(old self, segment) } else { @has_no_room(length) }
+  claim @has_no_arrival_but(old self, segment)
   claim if succeeds { @has_resized(old self, segment, length) }
   claim if succeeds { @descriptor(segment) is some(now) and now.length == length }
   claim if fails { fails :no_room and @has_only_reindexed(old self) }
@@ -429,6 +463,7 @@ fn Memory.grow(edit self, at: Size, length: Size) fails Fault {
 
   block = @layout.blocks[at]
   @layout.remove(at)
+  proof cost_of_growing(old self, @layout, at, length)
   candidates = planner.weigh_growth(@layout, block, length)
   plan = candidates.cheapest() else {
     @layout.replace(at, at, [block])
@@ -451,6 +486,11 @@ fn Memory.resettle(edit self, block: Block, length: Size, plan: Plan) {
   proved require @layout.is_free(block.base, block.length) and not block.is_locked
   proved require 0 < block.length < length
   proved require planner.clears_room_around(@layout, plan, block, length)
+  proved require planner.moves_only_what_is_in_the_way(@layout, plan, length)
+  claim @traffic.displaced_since(old @traffic)
+    == planner.cost_to_grow(old @layout, block, plan.base, length)
+  claim @keeps_blocks_outside(old @layout, block.segment, plan.base, length)
+  claim @has_no_arrival_but(old self, block.segment)
   claim block_of(@table, block.segment) is some(now) and now.base == plan.base
   claim @has_settled(old self, block.segment, length, block.base, block.length)
 
@@ -465,6 +505,7 @@ fn Memory.shrink(edit self, at: Size, length: Size) {
   proved require at < @layout.blocks.size and not @layout.blocks[at].is_locked
   proved require length <= @layout.blocks[at].length
   spec segment = (old @layout).blocks[at].segment
+  claim @has_no_arrival_but(old self, segment)
   claim @has_resized(old self, segment, length)
   claim @descriptor(segment) is some(now) and now.length == length
   claim @keeps_other_lengths(old self, segment)
@@ -498,6 +539,7 @@ fn Memory.settle(edit self, block: Block, filled: Size) {
   proved require @is_waiting(block.segment, block.length) and not block.is_locked
   proved require @layout.is_free(block.base, block.length)
   proved require not @images.has(block.segment)
+  claim @table.keeps_others(old @table, block.segment)
   claim @has_settled(old self, block.segment, block.length, block.base, filled)
   claim block_of(@table, block.segment) == block
 
@@ -508,6 +550,12 @@ fn Memory.settle(edit self, block: Block, filled: Size) {
 
 fn Memory.make_room(edit self, plan: Plan, _need: Size) {
   proved require planner.clears_room(@layout, plan, _need)
+  proved require planner.moves_only_what_is_in_the_way(@layout, plan, _need)
+  claim @traffic.displaced_since(old @traffic) == (old @layout).bytes_in_the_way(plan.base, _need)
+  claim every block in (old @layout).blocks {
+    block.overlaps(plan.base, _need) or block_of(@table, block.segment) == block
+  }
+
   claim @keeps_images(old self)
 
   // A growing segment's bytes are safe meanwhile, since they lie in none of these two stretches.
@@ -520,11 +568,13 @@ fn Memory.make_room(edit self, plan: Plan, _need: Size) {
   claim @layout.is_free(plan.base, _need)
   claim has_only_moved_unlocked(@table, old @table)
 
+  proof planner.bytes_in_is_a_sum(@layout, plan.first, plan.end)
   match plan.method {
     :fit => {}
     :slide => {
       proof planner.bytes_in_is_a_sum(@layout, plan.first, plan.split)
       proof planner.bytes_in_is_a_sum(@layout, plan.split, plan.end)
+      proof planner.group_has_to_slide(@layout, plan, _need)
       @slide_down(plan.first, plan.split)
       prove @layout.blocks[plan.split..plan.end] == (old @layout).blocks[plan.split..plan.end]
       @slide_up(plan.split, plan.end)
@@ -536,6 +586,10 @@ fn Memory.make_room(edit self, plan: Plan, _need: Size) {
 // Packs the blocks in first..end against whatever is below them.
 fn Memory.slide_down(edit self, first: Size, end: Size) {
   proved require @can_move(first, end)
+  claim if first == end or floor_of(old @layout, first) < ceiling_of(old @layout, first) {
+    @traffic.displaced_since(old @traffic) == bytes_of((old @layout).blocks[first..end])
+  }
+
   claim differs_only_in(@core, old @core, floor_of(old @layout, first), floor_of(old @layout, end))
   claim @has_only_slid(old self, first, end)
   claim floor_of(@layout, end)
@@ -547,6 +601,11 @@ fn Memory.slide_down(edit self, first: Size, end: Size) {
 
     invariant group.size == end - first and group[i..] == @layout.blocks[first + i..end]
     invariant floor == floor_of(@layout, first) + bytes_of(@layout.blocks[first..first + i])
+    invariant if floor_of(@layout, first) < ceiling_of(@layout, first) {
+      floor < ceiling_of(@layout, first + i)
+        and @traffic.displaced_since(old @traffic) == floor - floor_of(@layout, first)
+    }
+
     invariant floor <= floor_of(@layout, first + i)
     invariant floor == if i == 0 { floor_of(@layout, first) } else { group[i - 1].end() }
     invariant are_in_order(blocks, 0, @core.size)
@@ -566,6 +625,10 @@ fn Memory.slide_down(edit self, first: Size, end: Size) {
 // Packs the blocks in first..end against whatever is above them.
 fn Memory.slide_up(edit self, first: Size, end: Size) {
   proved require @can_move(first, end)
+  claim if first == end or floor_of(old @layout, end) < ceiling_of(old @layout, end) {
+    @traffic.displaced_since(old @traffic) == bytes_of((old @layout).blocks[first..end])
+  }
+
   claim differs_only_in(
     @core,
     old @core,
@@ -582,6 +645,11 @@ fn Memory.slide_up(edit self, first: Size, end: Size) {
 
     invariant group.size == end - first and group[..i] == @layout.blocks[first..first + i]
     invariant ceiling == ceiling_of(@layout, end) - bytes_of(@layout.blocks[first + i..end])
+    invariant if floor_of(@layout, end) < ceiling_of(@layout, end) {
+      ceiling > floor_of(@layout, first + i)
+        and @traffic.displaced_since(old @traffic) == ceiling_of(@layout, end) - ceiling
+    }
+
     invariant ceiling >= ceiling_of(@layout, first + i)
     invariant ceiling == if i == group.size { ceiling_of(@layout, end) } else { group[i].base }
     invariant are_in_order(blocks, 0, @core.size)
@@ -600,6 +668,7 @@ fn Memory.slide_up(edit self, first: Size, end: Size) {
 
 // Copies a block's bytes to a new base. The caller mends its descriptor and the layout.
 fn move_bytes(edit core: [u8], edit traffic: Traffic, block: Block, base: Size) -> Block {
+  claim traffic.displaced_since(old traffic) == if base == block.base { 0 } else { block.length }
   claim result == Block { ..block, base }
   claim differs_only_in(core, old core, base, base + block.length)
   claim every at in base..base + block.length {
@@ -614,6 +683,7 @@ fn move_bytes(edit core: [u8], edit traffic: Traffic, block: Block, base: Size) 
 
 fn Memory.swap_out_group(edit self, first: Size, end: Size) {
   proved require @can_move(first, end)
+  claim @traffic.displaced_since(old @traffic) == bytes_of((old @layout).blocks[first..end])
   claim @keeps_images(old self)
   claim @layout.blocks == (old @layout).blocks[..first] + (old @layout).blocks[end..]
   claim has_only_moved_unlocked(@table, old @table)
@@ -625,6 +695,7 @@ fn Memory.swap_out_group(edit self, first: Size, end: Size) {
       (old self).has_present(segment) or @images.has(segment) == (old @images).has(segment)
     }
 
+    invariant @traffic.displaced_since(old @traffic) == bytes_of(@layout.blocks[first..at])
     invariant are_images_of_absent_segments(@table, @images)
     invariant has_bytes_of(@table, @core, @images, old self)
 

@@ -204,3 +204,76 @@ spec fn differs_only_in(core: [u8], earlier: [u8], from: Int, to: Int) -> Bool {
   core.size == earlier.size
     and every at in 0..core.size { from <= at < to or core[at] == earlier[at] }
 }
+
+// The bytes that were slid or swapped out. Swapping in costs the same under every plan.
+spec fn Traffic.displaced_since(self, earlier: Traffic) -> Int {
+  @slid - earlier.slid + @swapped_out - earlier.swapped_out
+}
+
+// The bytes that any plan at all has to move, to have a segment at `base`: each other segment
+// that's in its way, and the segment itself if it's present somewhere else.
+spec fn Memory.cost_at(self, segment: Segment, base: Int, length: Int) -> Int {
+  @layout.blocks.sum(block => cost_of(block, segment, base, length))
+}
+
+spec fn cost_of(block: Block, segment: Segment, base: Int, length: Int) -> Int {
+  has_to_move = if block.segment == segment {
+    block.base != base
+  } else {
+    block.overlaps(base, length)
+  }
+
+  if has_to_move { block.length } else { 0 }
+}
+
+// The segment is present. Only what was in its way has moved, the reports say how many bytes that
+// was, and no other address would have cost less.
+spec fn Memory.has_made_room(self, earlier: Memory, segment: Segment) -> Bool {
+  now = block_of(@table, segment) else return false
+  moved = earlier.cost_at(segment, now.base, now.length)
+  @keeps_blocks_outside(earlier.layout, segment, now.base, now.length)
+    and @traffic.displaced_since(earlier.traffic) == moved
+    and (@last_decision is some(made) and made.segment == segment and made.cost == moved)
+    and every base in 0..=earlier.core.size - now.length {
+      earlier.layout.has_lock_in(base, now.length)
+        or moved <= earlier.cost_at(segment, base, now.length)
+    }
+}
+
+spec fn Memory.has_made_room_for_arrivals(self, earlier: Memory) -> Bool {
+  every segment: Segment {
+    if @has_present(segment) and not earlier.has_present(segment) {
+      @has_made_room(earlier, segment)
+    }
+  }
+}
+
+spec fn Memory.has_no_arrival_but(self, earlier: Memory, segment: Segment) -> Bool {
+  every other: Segment {
+    if other != segment and @has_present(other) { earlier.has_present(other) }
+  }
+}
+
+// Each other segment that had no byte in this stretch is where it was.
+spec fn Memory.keeps_blocks_outside(
+  self,
+  earlier: Layout,
+  segment: Segment,
+  base: Int,
+  length: Int,
+) -> Bool {
+  every block in earlier.blocks {
+    block.segment == segment
+      or block.overlaps(base, length)
+      or block_of(@table, block.segment) == block
+  }
+}
+
+// Every stretch of this length has a locked byte.
+spec fn Memory.has_no_room(self, length: Int) -> Bool {
+  every base in 0..=@core.size - length { @layout.has_lock_in(base, length) }
+}
+
+spec fn Memory.is_shut_out(self, segment: Segment) -> Bool {
+  @descriptor(segment) is some(found) and not found.is_present() and @has_no_room(found.length)
+}

@@ -83,3 +83,15 @@ pub proof fn bytes_in_is_a_sum(layout: Layout, first: Int, end: Int) {
 
   if first < end { bytes_in_is_a_sum(layout, first, end - 1) }
 }
+
+// The outermost blocks of a slide are in the way, so they aren't packed already, and all will move.
+pub proof fn group_has_to_slide(layout: Layout, plan: Plan, need: Size) {
+  require plan.method is :slide, clears_room(layout, plan, need)
+  require moves_only_what_is_in_the_way(layout, plan, need)
+  claim plan.first == plan.split or floor_of(layout, plan.first) < ceiling_of(layout, plan.first)
+  claim plan.split == plan.end or floor_of(layout, plan.end) < ceiling_of(layout, plan.end)
+
+  shedding_leaves_less_room(layout, plan.first + 1)
+  shedding_leaves_less_room(layout, plan.split)
+  prove plan.split == plan.end or bytes_in(layout, plan.split, plan.end - 1) >= 0
+}

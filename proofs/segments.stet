@@ -21,3 +21,40 @@ proof fn removal_keeps_agreement(table: Table, earlier: Memory, at: Size) {
     i == at or (block.segment != blocks[at].segment and blocks.without(at).has(block))
   }
 }
+
+// These two say that the planner's prices are the ones that the memory's claims use.
+
+proof fn cost_of_arriving(memory: Memory, segment: Segment, length: Size) {
+  require not memory.has_present(segment)
+  claim every base: Int {
+    memory.cost_at(segment, base, length) == memory.layout.bytes_in_the_way(base, length)
+  }
+
+  prove every block in memory.layout.blocks { block.segment != segment }
+}
+
+proof fn cost_of_growing(memory: Memory, others: Layout, at: Size, length: Size) {
+  require at < memory.layout.blocks.size, others.blocks == memory.layout.blocks.without(at)
+  require others.capacity == memory.layout.capacity, not memory.layout.blocks[at].is_locked
+
+  spec grower = memory.layout.blocks[at]
+  claim others.is_free(grower.base, grower.length)
+  claim every base: Int {
+    others.has_lock_in(base, length) == memory.layout.has_lock_in(base, length)
+  }
+
+  claim every base: Int {
+    memory.cost_at(grower.segment, base, length)
+      == planner.cost_to_grow(others, grower, base, length)
+  } by {
+    sum_without(memory.layout.blocks, at, block => cost_of(block, grower.segment, base, length))
+    sum_same(
+      others.blocks,
+      block => cost_of(block, grower.segment, base, length),
+      block => block.bytes_in_the_way(base, length),
+    )
+  }
+
+  prove every i, block in memory.layout.blocks { i == at or others.blocks.has(block) }
+  prove every block in others.blocks { block.segment != grower.segment }
+}
