@@ -244,6 +244,15 @@ pub inline fn Memory.descriptor(self, segment: Segment) -> Descriptor? {
 pub fn Memory.blocks(self) -> [Block] { @layout.blocks }
 
 pub fn Memory.gaps(self) -> Gaps {
+  claim result.total == @core.size - bytes_of(@blocks())
+  claim any gap in 0..=@blocks().size { @layout.is_free(floor_of(@layout, gap), result.largest) }
+  claim every base: Size { not @layout.is_free(base, result.largest + 1) }
+
+  prove every base: Size { not @layout.is_free(base, @layout.largest_gap() + 1) } by {
+    gap = @layout.position_of(base)
+    prove @layout.gap_end(gap) - @layout.gap_start(gap) <= @layout.largest_gap()
+  }
+
   Gaps { count: @layout.gap_count(), total: @layout.free(), largest: @layout.largest_gap() }
 }
 
@@ -349,6 +358,11 @@ pub fn Memory.lock(edit self, segment: Segment) -> Transfer fails Fault {
   claim if fails and @descriptor(segment) is not none { fails :no_room and @is_shut_out(segment) }
   claim if succeeds { result.segment == segment and @is_held_for(result) }
   claim if succeeds and result.length > 0 { @descriptor(segment) is some(now) and now.is_present() }
+  claim if succeeds {
+    (old self).descriptor(segment) is some(was)
+      and @descriptor(segment) is some(now)
+      and now.locks == was.locks + 1
+  }
 
   descriptor = @descriptor(segment) else fail :no_such_segment
   base = @translate(segment, 0, descriptor.length)
@@ -692,7 +706,7 @@ fn Memory.swap_out_group(edit self, first: Size, end: Size) {
     invariant agree(@table, @layout.blocks[..first] + @layout.blocks[at..])
     invariant has_only_moved_unlocked(@table, old @table)
     invariant every segment: Segment {
-      (old self).has_present(segment) or @images.has(segment) == (old @images).has(segment)
+      (old self).has_present(segment) or @images.get(segment) == (old @images).get(segment)
     }
 
     invariant @traffic.displaced_since(old @traffic) == bytes_of(@layout.blocks[first..at])

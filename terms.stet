@@ -101,10 +101,10 @@ spec fn are_images_of_absent_segments(table: Table, images: Map<Segment, List<u8
   }
 }
 
-// Only a segment that was present can have gained an image.
+// Only a segment that was present can have a new image.
 spec fn Memory.keeps_images(self, earlier: Memory) -> Bool {
   every segment: Segment {
-    earlier.has_present(segment) or @images.has(segment) == earlier.images.has(segment)
+    earlier.has_present(segment) or @images.get(segment) == earlier.images.get(segment)
   }
 }
 
@@ -244,6 +244,9 @@ spec fn Memory.has_made_room_for_arrivals(self, earlier: Memory) -> Bool {
   every segment: Segment {
     if @has_present(segment) and not earlier.has_present(segment) {
       @has_made_room(earlier, segment)
+        and @traffic.arrivals == earlier.traffic.arrivals + 1
+        and @traffic.swapped_in
+          == earlier.traffic.swapped_in + (earlier.images.get(segment)?.size else 0)
     }
   }
 }
