@@ -67,7 +67,6 @@ pub fn Layout.largest_gap(self) -> Int {
   claim every gap in 0..=@blocks.size { @gap_end(gap) - @gap_start(gap) <= result }
   claim any gap in 0..=@blocks.size { @gap_end(gap) - @gap_start(gap) == result }
 
-  proof unfold @gaps.is_index_of(@blocks, @capacity)
   proof every_gap_is_indexed(self)
   if @gaps.by_length.last() is some(entry) { entry.key.0 } else { 0 }
 }
@@ -266,6 +265,4 @@ proof fn every_gap_is_indexed(layout: Layout) {
     key = key_of(layout.blocks, layout.capacity, gap)
     key.0 == 0 or layout.gaps.by_length.has(key)
   }
-
-  unfold layout.gaps.is_index_of(layout.blocks, layout.capacity)
 }

@@ -135,8 +135,6 @@ fn with_move(layout: Layout, grower: Block, candidate: Plan?) -> Plan? {
   plan = try candidate
   split = layout.position_of(grower.base).clamp(plan.first, plan.end)
   going_up = layout.blocks[split..plan.end].sum(block => Int(block.length))
-  proof bytes_in_is_a_sum(layout, split, plan.end)
-  prove going_up == bytes_in(layout, split, plan.end)
   base = plan.base - bytes_that_stay(plan.method, going_up)
   Plan { ..plan, split, base, cost: plan.cost + grower.length }
 }
@@ -169,7 +167,6 @@ fn group_above(layout: Layout, grower: Block, method: Method, need: Size) -> Pla
       every end in first + 1..=last { grower.base + need > ceiling_of(layout, end) }
     }
 
-    proof shedding_leaves_less_room(layout, last + 1)
     block = layout.blocks[last]
     if block.is_locked { break }
     cost += block.length

@@ -514,7 +514,6 @@ fn Memory.resettle(edit self, block: Block, length: Size, plan: Plan) {
   claim @has_settled(old self, block.segment, length, block.base, block.length)
 
   @make_room(plan, length)
-  prove every at in block.base..block.end() { @core[at] == (old @core)[at] }
   moved = move_bytes(edit @core, edit @traffic, block, plan.base)
   prove @keeps_bytes(old self)
   @settle(Block { ..moved, length }, block.length)
@@ -596,7 +595,6 @@ fn Memory.make_room(edit self, plan: Plan, _need: Size) {
       proof planner.bytes_in_is_a_sum(@layout, plan.split, plan.end)
       proof planner.group_has_to_slide(@layout, plan, _need)
       @slide_down(plan.first, plan.split)
-      prove @layout.blocks[plan.split..plan.end] == (old @layout).blocks[plan.split..plan.end]
       @slide_up(plan.split, plan.end)
     }
     :swap_out => @swap_out_group(plan.first, plan.end)
@@ -632,7 +630,6 @@ fn Memory.slide_down(edit self, first: Size, end: Size) {
     invariant agree(@table, blocks)
     invariant has_only_moved_unlocked(@table, old @table)
     invariant has_bytes_of(@table, @core, @images, old self)
-    invariant differs_only_in(@core, old @core, floor_of(@layout, first), floor)
 
     block = move_bytes(edit @core, edit @traffic, block, floor)
     @table.place(block.segment, block.base)
@@ -676,7 +673,6 @@ fn Memory.slide_up(edit self, first: Size, end: Size) {
     invariant agree(@table, blocks)
     invariant has_only_moved_unlocked(@table, old @table)
     invariant has_bytes_of(@table, @core, @images, old self)
-    invariant differs_only_in(@core, old @core, ceiling, ceiling_of(@layout, end))
 
     block = move_bytes(edit @core, edit @traffic, block, ceiling - block.length)
     @table.place(block.segment, block.base)

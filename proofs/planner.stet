@@ -29,7 +29,6 @@ proof fn a_group_is_in_the_way(layout: Layout, base: Size, need: Size) {
   claim bytes_in(layout, first, end) == layout.bytes_in_the_way(base, need)
   claim if not layout.has_lock_in(base, need) { makes_room(layout, :swap_out, first, end, need) }
 
-  prove first <= end and is_in_the_way(layout, first, end, base, need)
   add_up_what_is_in_the_way(layout, first, end, base, need, layout.blocks.size)
 }
 
@@ -44,8 +43,6 @@ proof fn group_has_all_in_the_way(layout: Layout, plan: Plan, need: Size) {
     moves_only_what_is_in_the_way(layout, plan, need)
   }
 
-  shedding_leaves_less_room(layout, plan.first)
-  shedding_leaves_less_room(layout, plan.split)
   add_up_what_is_in_the_way(layout, plan.first, plan.end, plan.base, need, layout.blocks.size)
 }
 
@@ -92,6 +89,4 @@ pub proof fn group_has_to_slide(layout: Layout, plan: Plan, need: Size) {
   claim plan.split == plan.end or floor_of(layout, plan.end) < ceiling_of(layout, plan.end)
 
   shedding_leaves_less_room(layout, plan.first + 1)
-  shedding_leaves_less_room(layout, plan.split)
-  prove plan.split == plan.end or bytes_in(layout, plan.split, plan.end - 1) >= 0
 }

@@ -15,11 +15,6 @@ proof fn removal_keeps_agreement(table: Table, earlier: Memory, at: Size) {
   }
 
   claim agree(table, earlier.layout.blocks.without(at))
-
-  blocks = earlier.layout.blocks
-  prove every i, block in blocks {
-    i == at or (block.segment != blocks[at].segment and blocks.without(at).has(block))
-  }
 }
 
 // These two say that the planner's prices are the ones that the memory's claims use.
@@ -29,8 +24,6 @@ proof fn cost_of_arriving(memory: Memory, segment: Segment, length: Size) {
   claim every base: Int {
     memory.cost_at(segment, base, length) == memory.layout.bytes_in_the_way(base, length)
   }
-
-  prove every block in memory.layout.blocks { block.segment != segment }
 }
 
 proof fn cost_of_growing(memory: Memory, others: Layout, at: Size, length: Size) {
@@ -47,14 +40,10 @@ proof fn cost_of_growing(memory: Memory, others: Layout, at: Size, length: Size)
     memory.cost_at(grower.segment, base, length)
       == planner.cost_to_grow(others, grower, base, length)
   } by {
-    sum_without(memory.layout.blocks, at, block => cost_of(block, grower.segment, base, length))
     sum_same(
       others.blocks,
       block => cost_of(block, grower.segment, base, length),
       block => block.bytes_in_the_way(base, length),
     )
   }
-
-  prove every i, block in memory.layout.blocks { i == at or others.blocks.has(block) }
-  prove every block in others.blocks { block.segment != grower.segment }
 }
