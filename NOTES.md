@@ -17,6 +17,7 @@
 5. I read back what I wrote, however my segment has moved, and never see another segment's bytes.
 6. An ordinary access costs one table lookup, and moves nothing.
 7. The report's bytes moved and bytes stranded are what really happened.
+8. A call that faults changes nothing.
 
 ## Other rules
 - A segment goes in the smallest gap that fits it, and the lowest of those.

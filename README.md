@@ -64,25 +64,54 @@ for 900 of them and 0.7 ms for 118,000.
 
 ## What's proved
 
-These are about calls that return. That no call panics is only tested.
+These hold for every memory and every call that returns or faults. terms.stet defines the words that
+the claims in segments.stet use.
 
-- An access that reaches outside its segment faults, and changes nothing. A segment's length changes
-  only when it's resized.
-- Once a segment is deleted, its number never finds a descriptor again, so every access by it faults.
-- An access inside a present segment succeeds, reads or writes just the bytes at its base plus the
-  offset, and moves nothing. Finding that address takes one lookup in the descriptor table.
-- A locked segment's descriptor keeps its base and length, and stays present, until it's unlocked.
-  This rests on a check that's made each time a descriptor changes, which would panic.
-- For an absent segment, no unlocked group that would make enough room, by sliding or by swapping,
-  has fewer bytes than the chosen plan's group. That group has no locked segment, and does make
-  enough room. This supposes that the map's segments don't overlap, which is checked at each change.
+- **Bounds.** An access that reaches outside its segment faults. A segment's length changes only
+  when it's resized.
+- **Deleted numbers.** Once a segment is deleted, its number never finds a descriptor again, so every
+  access by it faults.
+- **The map.** The map and the descriptors agree on which segments are present, and on their bases,
+  lengths and locks. No two segments overlap, and none runs past the end of memory.
+- **Locks.** A locked segment keeps its base and length, and stays present unless it's empty, until
+  its last transfer ends. Its physical bytes change only when someone writes to it. No call even
+  tries to move it.
+- **Contents.** A segment starts as zeros, and a read gives what was last written, however the
+  segment has slid or been swapped since. A write changes no other byte of any segment. A resize
+  keeps the bytes that are still inside, and adds zeros. So nobody reads another segment's leftovers.
+- **Fewest bytes.** When a call brings a segment in or grows a present one, it moves only the
+  segments that are in the way, and the growing segment if its base changes. No other address that's
+  clear of locks would have moved fewer bytes. `traffic`'s bytes slid and swapped out together rise
+  by exactly that number, and it's `last_decision.cost`.
+- **No needless refusal.** An access inside a segment, a lock, or a resize of an unlocked segment to
+  a valid length succeeds, unless it needs room and every stretch that's long enough has a locked
+  byte. It then faults with `no_room`.
+- **Faults.** A call that faults changes nothing, whatever the fault. After a growth that finds no
+  room, the private index of gaps has the same gaps, but may store them differently.
+- **One lookup.** Each of the six accesses, inside a present segment, moves nothing, looks in the
+  descriptor table once, and makes no search or sweep. `read` and `write` take steps only in
+  proportion to their bytes. This assumes Stet's model of steps, which isn't a limit on time.
+- **Reports.** `gaps()` has the right total and largest gap. An arrival is counted once, along with
+  the bytes that it had in the backing store.
+
+The proofs stop at `buffer`, which lends a transfer's part of the core. What a device reads and
+writes there is only tested.
+
+## What's checked at run time
+
+`unlock` and `buffer` panic unless the transfer matches a locked segment's number, base and length.
+A transfer from another memory, or from a copy of this one, isn't caught if it happens to match.
 
 ## What's only tested
 
-A plain model, which tries a segment at every address, checks these on random runs and on every
-growth in every memory of seven bytes:
+A plain model checks these on random runs, and on every growth in every memory of seven bytes:
 
-- Plans are carried out as they were made, so each segment keeps its bytes, a locked segment's bytes
-  stay where they are, and nobody sees another segment's leftovers.
-- A gap that fits is found, and the plan for a growing segment moves the fewest bytes.
-- The bytes moved and the gaps are reported correctly.
+- No call panics or runs forever.
+- A transfer's buffer is its segment's bytes.
+- `last_decision`'s method, `slide_cost` and `swap_cost`, and which plan or gap wins a tie.
+- How `traffic` is split between bytes slid and swapped out, the count of gaps, and that a call which
+  needs no room moves nothing.
+- What `compact` and `swap_out` move and report, and that `compact` closes the gaps.
+- Which fault a bad number, a bad offset, a bad resize or a locked segment gets.
+
+`bytes_moved()` and `stranded()`, which are worked out from those figures, are tested by examples.
