@@ -104,7 +104,8 @@ A transfer from another memory, or from a copy of this one, isn't caught if it h
 
 ## What's only tested
 
-A plain model checks these on random runs, and on every growth in every memory of seven bytes:
+These are tested by examples, and against a plain model on random runs and on every growth in every
+memory of seven bytes:
 
 - No call panics or runs forever.
 - A transfer's buffer is its segment's bytes.

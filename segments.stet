@@ -322,7 +322,10 @@ pub inline fn Memory.store_word(edit self, segment: Segment, offset: Int, word: 
 }
 
 pub fn Memory.read(edit self, segment: Segment, offset: Int, count: Int) -> List<u8> fails Fault {
-  claim if fails and @is_inside(segment, offset, count) { fails :no_room and @is_shut_out(segment) }
+  claim if fails and @is_inside(segment, offset, count) {
+    fails :no_room and count > 0 and @is_shut_out(segment)
+  }
+
   claim if succeeds { result.size == count and @holds(segment, offset, result) }
   claim if not (old self).is_inside(segment, offset, count) { fails and identical(self, old self) }
   claim if (old self).present_address(segment, offset, count) is some(at) {
@@ -338,7 +341,7 @@ pub fn Memory.read(edit self, segment: Segment, offset: Int, count: Int) -> List
 
 pub fn Memory.write(edit self, segment: Segment, offset: Int, bytes: [u8]) fails Fault {
   claim if fails and @is_inside(segment, offset, bytes.size) {
-    fails :no_room and @is_shut_out(segment)
+    fails :no_room and bytes.size > 0 and @is_shut_out(segment)
   }
 
   claim if succeeds { @has_stored(old self, segment, offset, bytes) }
@@ -431,7 +434,10 @@ fn show_lock(edit map: Layout, table: Table, segment: Segment) {
 inline fn Memory.translate(edit self, segment: Segment, offset: Int, count: Int) -> Int
     fails Fault {
   claim @has_made_room_for_arrivals(old self)
-  claim if fails and @is_inside(segment, offset, count) { fails :no_room and @is_shut_out(segment) }
+  claim if fails and @is_inside(segment, offset, count) {
+    fails :no_room and count > 0 and @is_shut_out(segment)
+  }
+
   claim if (old self).has_present(segment) { made_one_lookup() }
   claim if succeeds and (old self).has_present(segment) { cost.steps() <= 0 }
   claim if succeeds and count > 0 { @present_address(segment, offset, count) == result }
