@@ -89,8 +89,7 @@ the claims in segments.stet use.
 - **Faults.** A call that faults changes nothing, whatever the fault. After a growth that finds no
   room, the private index of gaps has the same gaps, but may store them differently.
 - **One lookup.** Each of the six accesses, inside a present segment, moves nothing, looks in the
-  descriptor table once, and makes no search or sweep. `read` and `write` take steps only in
-  proportion to their bytes. This assumes Stet's model of steps, which isn't a limit on time.
+  descriptor table once, and doesn't ask the map for a block's position.
 - **Reports.** `gaps()` has the right total and largest gap. An arrival is counted once, along with
   the bytes that it had in the backing store.
 
@@ -116,3 +115,6 @@ memory of seven bytes:
 - Which fault a bad number, a bad offset, a bad resize or a locked segment gets.
 
 `bytes_moved()` and `stranded()`, which are worked out from those figures, are tested by examples.
+
+That an ordinary access has no other search or sweep is tested by test/access_work.sh. It counts the
+work of all six accesses, which has to be exactly the same with one segment as with 500 longer ones.

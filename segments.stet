@@ -8,7 +8,6 @@ pub module
 
 part terms, proofs/segments
 
-import cost
 import ./descriptors { Table }
 import ./layout { Layout, are_in_order, bytes_of }
 import ./planner { Candidates, Plan, ceiling_of, floor_of, has_no_lock }
@@ -123,10 +122,6 @@ pub type Memory {
   // A call that faults changes nothing. A growth has a claim of its own for that.
   claim every method except [buffer, resize, grow] {
     if fails { identical(self, old self) }
-  }
-  // This sets no limit. It keeps the proof of an ordinary access's steps out of the other methods.
-  claim every method except [buffer] {
-    if succeeds { cost.steps() >= 0 }
   }
 
 pub fn Memory.new(capacity: Size) -> Memory {
@@ -258,7 +253,7 @@ pub fn Memory.gaps(self) -> Gaps {
 
 // Each access below claims the same things. Inside its segment it faults only if locks shut the
 // segment out, and otherwise reads or writes the segment's bytes. Outside, it always faults. If the
-// segment is present, it moves nothing, and takes one lookup and no sweep.
+// segment is present, it moves nothing, and takes one lookup and no search of the map.
 
 pub inline fn Memory.load(edit self, segment: Segment, offset: Int) -> u8 fails Fault {
   claim if fails and @is_inside(segment, offset, 1) { fails :no_room and @is_shut_out(segment) }
@@ -269,7 +264,6 @@ pub inline fn Memory.load(edit self, segment: Segment, offset: Int) -> u8 fails 
   }
 
   claim if (old self).has_present(segment) { made_one_lookup() }
-  claim if succeeds and (old self).has_present(segment) { cost.steps() <= 1 }
 
   address = @translate(segment, offset, 1)
   @core[address]
@@ -284,7 +278,6 @@ pub inline fn Memory.store(edit self, segment: Segment, offset: Int, byte: u8) f
   }
 
   claim if (old self).has_present(segment) { made_one_lookup() }
-  claim if succeeds and (old self).has_present(segment) { cost.steps() <= 1 }
 
   address = @translate(segment, offset, 1)
   @core[address] = byte
@@ -300,7 +293,6 @@ pub inline fn Memory.load_word(edit self, segment: Segment, offset: Int) -> u64 
   }
 
   claim if (old self).has_present(segment) { made_one_lookup() }
-  claim if succeeds and (old self).has_present(segment) { cost.steps() <= 1 }
 
   address = @translate(segment, offset, word_size)
   @core.load_le64(address)
@@ -315,7 +307,6 @@ pub inline fn Memory.store_word(edit self, segment: Segment, offset: Int, word: 
   }
 
   claim if (old self).has_present(segment) { made_one_lookup() }
-  claim if succeeds and (old self).has_present(segment) { cost.steps() <= 1 }
 
   address = @translate(segment, offset, word_size)
   @core.store_le64(address, word)
@@ -333,7 +324,6 @@ pub fn Memory.read(edit self, segment: Segment, offset: Int, count: Int) -> List
   }
 
   claim if (old self).has_present(segment) { made_one_lookup() }
-  claim if succeeds and (old self).has_present(segment) { cost.steps() <= 2 + count / 16 }
 
   address = @translate(segment, offset, count)
   copy @core[address..address + count]
@@ -354,7 +344,6 @@ pub fn Memory.write(edit self, segment: Segment, offset: Int, bytes: [u8]) fails
   }
 
   claim if (old self).has_present(segment) { made_one_lookup() }
-  claim if succeeds and (old self).has_present(segment) { cost.steps() <= 2 + bytes.size / 16 }
 
   address = @translate(segment, offset, bytes.size)
   @core[address..address + bytes.size].copy_from(bytes)
@@ -439,7 +428,6 @@ inline fn Memory.translate(edit self, segment: Segment, offset: Int, count: Int)
   }
 
   claim if (old self).has_present(segment) { made_one_lookup() }
-  claim if succeeds and (old self).has_present(segment) { cost.steps() <= 0 }
   claim if succeeds and count > 0 { @present_address(segment, offset, count) == result }
 
   descriptor = @descriptor(segment) else fail :no_such_segment

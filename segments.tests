@@ -271,3 +271,25 @@ test "a segment that's swapped out by hand comes back when it's touched" {
   expect memory.drawing() == "....b" and memory.traffic.swapped_out == 2
   expect memory.load(a, 1) == 'a' and memory.drawing() == "aa..b"
 }
+
+// test/access_work.sh measures this. It makes each kind of access to the middle one of some present
+// segments, which have gaps between them.
+fn access_among(count: Size, length: Size, rounds: Size) -> Int {
+  var memory = Memory.new(2 * count * length), sum = 0
+  made = List.filled_by(2 * count, _ => memory.holding("x".repeat(length)))
+  for at in 1..made.size by 2 { memory.delete(made[at]) }
+
+  segment = made[count / 2 * 2]
+  for _ in 0..rounds {
+    memory.store(segment, 0, 1)
+    memory.store_word(segment, 1, 2)
+    memory.write(segment, 9, [3])
+    sum += memory.load(segment, 0)
+    sum += Int(memory.load_word(segment, 1))
+    sum += memory.read(segment, 9, 1)[0]
+  }
+
+  sum
+}
+
+expect access_among(3, 16, 2) == 12
