@@ -1,3 +1,5 @@
+import tasks
+
 test "a segment starts as zeros, and takes up no memory until it's touched" {
   var memory = Memory.new(16)
   segment = memory.create(4)
@@ -137,6 +139,18 @@ test "deleting a segment that's swapped out frees its image" {
   _ = memory.holding("bb")
   memory.delete(a)
   expect memory.images.is_empty()
+}
+
+test "shrinking a segment that's swapped out frees the rest of its image" {
+  expect tasks.isolated(limits: tasks.Limits { memory: 16 << 20 }, () => {
+    var memory = Memory.new(1 << 20)
+    for _ in 0..100 {
+      segment = memory.create(1 << 20)
+      memory.store(segment, 0, 1)
+      memory.swap_out(segment)
+      memory.resize(segment, 1)
+    }
+  }) succeeds
 }
 
 test "a transfer's buffer stays put while the segments around it come and go" {
