@@ -1,0 +1,56 @@
+// The host's memory that a simulation takes has to follow the lengths that its segments have now,
+// and not those that they once had. No claim can say that, so this runs under a limit on memory.
+
+import segments { Memory, Segment }
+import tasks
+
+const capacity = 128 << 10
+
+// Together these segments would take 64 times the capacity, if they kept their first length.
+const segment_count = 64
+const host_limit = 16 * capacity
+
+type Length = Int where 1 <= it <= capacity
+type Step = touch | swap_out | get_pushed_out | resize(Length)
+type Steps = List<Step> where it.size <= 6
+type Ending = delete | empty | cut_at_once | cut_gradually
+
+fn perform(edit memory: Memory, segment: Segment, step: Step) {
+  match step {
+    :touch => memory.store(segment, 0, 1)
+    :swap_out => memory.swap_out(segment)
+    :get_pushed_out => {
+      rival = memory.create(capacity)
+      memory.store(rival, 0, 1)
+      memory.delete(rival)
+    }
+    :resize(length) => memory.resize(segment, length)
+  }
+}
+
+// Leaves at most one byte of a segment.
+fn finish(edit memory: Memory, segment: Segment, ending: Ending) {
+  match ending {
+    :delete => memory.delete(segment)
+    :empty => memory.resize(segment, 0)
+    :cut_at_once => memory.resize(segment, 1)
+    :cut_gradually => while memory.descriptor(segment) is some(now) and now.length > 1 {
+      memory.resize(segment, now.length * 3 / 4)
+    }
+  }
+}
+
+test "a segment that's now short or gone takes little of the host's memory" (
+  steps: Steps,
+  ending: Ending,
+) {
+  expect tasks.isolated(limits: tasks.Limits { memory: host_limit }, () => {
+    var memory = Memory.new(capacity)
+    for _ in 0..segment_count {
+      segment = memory.create(capacity)
+      memory.store(segment, 0, 1)
+      for step in steps { perform(edit memory, segment, step) }
+      finish(edit memory, segment, ending)
+    }
+  }) succeeds
+}
