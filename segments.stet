@@ -190,13 +190,22 @@ pub fn Memory.resize(edit self, segment: Segment, length: Int) fails Fault {
   if descriptor.is_locked() { fail :locked }
 
   if not descriptor.is_present() {
-    if edit @images.get(segment) is some(image) { image.truncate(length) }
+    if edit @images.get(segment) is some(image) { cut_image(edit image, length) }
     @table.set_length(segment, length)
   } else if length > descriptor.length {
     @grow(@layout.position_of(descriptor.base), length)
   } else {
     @shrink(@layout.position_of(descriptor.base), length)
   }
+}
+
+// Drops an image's bytes past `length`. Giving their space back to the host copies the rest, so
+// that waits until the size falls below a power of two. An image then holds less than twice its
+// size.
+fn cut_image(edit image: List<u8>, length: Size) {
+  was = image.size
+  image.truncate(length)
+  if image.size.bit_width() < was.bit_width() { image.shrink_to_fit() }
 }
 
 // Sends a segment to the backing store now, if it's present. It comes back when it's next touched.

@@ -54,3 +54,14 @@ test "a segment that's now short or gone takes little of the host's memory" (
     }
   }) succeeds
 }
+
+// If each of these cuts copied what's left of the image, they'd copy 2 TB.
+test "a segment that's swapped out can be cut a byte at a time" {
+  expect tasks.isolated(limits: tasks.Limits { cpu: :total(10s) }, () => {
+    var memory = Memory.new(16 << 20)
+    segment = memory.create(16 << 20)
+    memory.store(segment, 0, 1)
+    memory.swap_out(segment)
+    for cut in 1..=128 << 10 { memory.resize(segment, (16 << 20) - cut) }
+  }) succeeds
+}
