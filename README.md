@@ -76,6 +76,8 @@ the claims in segments.stet use.
 - **Locks.** A locked segment keeps its base and length, and stays present unless it's empty, until
   its last transfer ends. Its physical bytes change only when someone writes to it. No call even
   tries to move it.
+- **Transfers.** The transfer for a segment that isn't empty has that segment's base and length. A
+  buffer holds exactly the bytes of its transfer's segment, which is locked.
 - **Contents.** A segment starts as zeros, and a read gives what was last written, however the
   segment has slid or been swapped since. A write changes no other byte of any segment. A resize
   keeps the bytes that are still inside, and adds zeros. So nobody reads another segment's leftovers.
@@ -93,8 +95,8 @@ the claims in segments.stet use.
 - **Reports.** `gaps()` has the right total and largest gap. An arrival is counted once, along with
   the bytes that it had in the backing store.
 
-The proofs stop at `buffer`, which lends a transfer's part of the core. What a device reads and
-writes there is only tested.
+The proofs stop once `buffer` has lent a transfer's part of the core. That a device's writes there
+are read back is only tested.
 
 ## What's checked at run time
 
@@ -107,7 +109,6 @@ These are tested by examples, and against a plain model on random runs and on ev
 memory of seven bytes:
 
 - No call panics or runs forever.
-- A transfer's buffer is its segment's bytes.
 - `last_decision`'s method, `slide_cost` and `swap_cost`, and which plan or gap wins a tie.
 - How `traffic` is split between bytes slid and swapped out, the count of gaps, and that a call which
   needs no room moves nothing.

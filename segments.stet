@@ -77,6 +77,7 @@ pub unique type Transfer {
   pub readonly base: Size,
   pub readonly length: Size,
 }
+  claim @length > 0 or @base == 0
 
 pub type Memory {
   // The physical memory. Gaps still hold whatever was last there.
@@ -362,7 +363,11 @@ pub fn Memory.write(edit self, segment: Segment, offset: Int, bytes: [u8]) fails
 pub fn Memory.lock(edit self, segment: Segment) -> Transfer fails Fault {
   claim if fails and @descriptor(segment) is not none { fails :no_room and @is_shut_out(segment) }
   claim if succeeds { result.segment == segment and @is_held_for(result) }
-  claim if succeeds and result.length > 0 { @descriptor(segment) is some(now) and now.is_present() }
+  claim if succeeds and result.length > 0 {
+    block_of(@table, segment)
+      == Block { segment, base: result.base, length: result.length, is_locked: true }
+  }
+
   claim if succeeds {
     (old self).descriptor(segment) is some(was)
       and @descriptor(segment) is some(now)
@@ -398,7 +403,16 @@ pub fn Memory.buffer(self, transfer: Transfer) -> edit [u8] {
   @core[transfer.base..transfer.base + transfer.length]
 }
 
-// This is false only for a transfer that came from another memory.
+// A function that lends a place can't have claims, so `buffer`'s are here.
+pub proof fn buffer_is_the_locked_segment(memory: Memory, transfer: Transfer) {
+  require memory.is_held_for(transfer)
+  claim memory.descriptor(transfer.segment) is some(held)
+    and held.is_locked()
+    and memory.buffer(transfer).size == held.length
+  claim memory.holds(transfer.segment, 0, memory.buffer(transfer))
+}
+
+// This is false only for a transfer that came from another memory, or from a copy of this one.
 fn Memory.is_held_for(self, transfer: Transfer) -> Bool {
   descriptor = @descriptor(transfer.segment) else return false
   descriptor.is_locked()

@@ -1,3 +1,4 @@
+import sim
 import tasks
 
 test "a segment starts as zeros, and takes up no memory until it's touched" {
@@ -179,6 +180,20 @@ test "a segment stays locked until its last transfer ends" {
   memory.unlock(second)
   expect memory.load(waiting, 0) == 0
   expect memory.drawing() == "aa00"
+}
+
+test "a transfer from another memory is refused if its segment differs there" {
+  // Here the segment with the same number is unlocked, deleted, shorter or lower.
+  (drawing, is_locked) = each(("baa.", false), ("b..c", false), ("ba..", true), (".aa.", true))
+  is_unlocking = each(true, false)
+  sim.allow_panics(1)
+  expect tasks.isolated(() => {
+    var home = memory_of("baa."), other = memory_of(drawing)
+    transfer = home.lock(home.named('a'))
+    other.compact()
+    if is_locked { _ = other.lock(transfer.segment) }
+    if is_unlocking { other.unlock(transfer) } else { _ = other.buffer(transfer) }
+  }) fails tasks.StopReport { .. }
 }
 
 test "an empty segment can be locked, even in a memory with no room" {
