@@ -87,7 +87,8 @@ the claims in segments.stet use.
   by exactly that number, and it's `last_decision.cost`.
 - **No needless refusal.** An access inside a segment, a lock, or a resize of an unlocked segment to
   a valid length succeeds, unless it needs room and every stretch that's long enough has a locked
-  byte. It then faults with `no_room`.
+  byte. It then faults with `no_room`. A new memory has the size that was asked for and no segments,
+  and `create` accepts any valid length until all 2^32 slots for numbers are in use or retired.
 - **Faults.** A call that faults changes nothing, whatever the fault. After a growth that finds no
   room, the private index of gaps has the same gaps, but may store them differently.
 - **One lookup.** Each of the six accesses, inside a present segment, moves nothing, looks in the

@@ -32,6 +32,11 @@ pub fn Descriptor.is_locked(self) -> Bool { @locks > 0 }
 pub type Table { entries: List<Descriptor> = [], vacant_slots: List<u32> = [] }
   claim every slot in @vacant_slots { slot < @entries.size and @entries[slot].state is :vacant }
   claim every entry in @entries { entry.state is not :vacant or entry.locks == 0 }
+  claim every slot, entry in @entries {
+    if entry.state is :vacant and entry.generation < last_generation {
+      any listed in @vacant_slots { listed == slot }
+    }
+  }
   claim every j in 0..@vacant_slots.size {
     every i in 0..j { @vacant_slots[i] != @vacant_slots[j] }
   }
@@ -55,16 +60,18 @@ pub spec fn Table.is_unlocked(self, segment: Segment) -> Bool { @find(segment)?.
 
 // Adds an absent segment. Returns none if all 2^32 slots are used up.
 pub fn Table.add(edit self, length: Size) -> Segment? {
-  slot = @vacant_slots.pop() else { try @add_slot() }
+  claim if result is none { @is_used_up() }
+
+  slot = @vacant_slots.pop() else { try add_slot(edit @entries) }
   edit entry = @entries[slot]
   entry.length = length
   entry.state = :absent
   Segment { slot, generation: entry.generation }
 }
 
-fn Table.add_slot(edit self) -> u32? {
-  slot = try u32.of(@entries.size)
-  @entries.push(Descriptor {})
+fn add_slot(edit entries: List<Descriptor>) -> u32? {
+  slot = try u32.of(entries.size)
+  entries.push(Descriptor {})
   slot
 }
 
@@ -115,6 +122,13 @@ pub fn Table.remove_lock(edit self, segment: Segment) {
   require @find(segment) is some(found) and found.is_locked()
 
   @entries[segment.slot].locks -= 1
+}
+
+// Each of the 2^32 slots has a segment, or has been through all of its generations.
+pub spec fn Table.is_used_up(self) -> Bool {
+  @entries.size >= 1 << 32 and every entry in @entries {
+    entry.state is not :vacant or entry.generation >= last_generation
+  }
 }
 
 // Whether a number's slot has moved on to a later generation.

@@ -126,6 +126,9 @@ pub type Memory {
   }
 
 pub fn Memory.new(capacity: Size) -> Memory {
+  claim result.core.size == capacity and result.traffic == Traffic {}
+  claim every segment: Segment { result.descriptor(segment) is none }
+
   Memory { core: List.filled(capacity, u8(0)), layout: Layout.new(capacity) }
 }
 
@@ -137,6 +140,7 @@ pub fn Memory.create(edit self, length: Int) -> Segment fails Fault {
   }
 
   claim (fails :bad_length) == (length < 0 or length > @core.size)
+  claim if fails and 0 <= length <= @core.size { fails :out_of_numbers and @table.is_used_up() }
   claim if succeeds { @descriptor(result) is some(new) and new.length == length }
   claim if succeeds {
     (old self).descriptor(result) is none and not (old @table).is_deleted(result)
