@@ -75,7 +75,7 @@ the claims in segments.stet use.
   lengths and locks. No two segments overlap, and none runs past the end of memory.
 - **Locks.** A locked segment keeps its base and length, and stays present unless it's empty, until
   its last transfer ends. Its physical bytes change only when someone writes to it. No call even
-  tries to move it.
+  tries to move it. Only `lock` adds a lock, and only to the segment that it's given.
 - **Transfers.** The transfer for a segment that isn't empty has that segment's base and length. A
   buffer holds exactly the bytes of its transfer's segment, which is locked.
 - **Contents.** A segment starts as zeros, and a read gives what was last written, however the

@@ -103,6 +103,7 @@ pub type Memory {
     @table.keeps_lengths(old @table)
   }
   claim every method except [buffer, unlock] { @table.keeps_locked(old @table) }
+  claim every pub method except [buffer, lock] { @adds_no_lock(old self, none) }
   // However a segment moves, it keeps its bytes. Each exception says which bytes it changes.
   claim every method except [
     buffer,
@@ -377,6 +378,8 @@ pub fn Memory.lock(edit self, segment: Segment) -> Transfer fails Fault {
       and @descriptor(segment) is some(now)
       and now.locks == was.locks + 1
   }
+
+  claim @adds_no_lock(old self, segment)
 
   descriptor = @descriptor(segment) else fail :no_such_segment
   base = @translate(segment, 0, descriptor.length)
