@@ -94,7 +94,8 @@ the claims in segments.stet use.
 - **One lookup.** Each of the six accesses, inside a present segment, moves nothing, looks in the
   descriptor table once, and doesn't ask the map for a block's position.
 - **Reports.** `gaps()` has the right total and largest gap. An arrival is counted once, along with
-  the bytes that it had in the backing store.
+  the bytes that it had in the backing store. `swap_out` moves no segment but its own, and the bytes
+  slid and swapped out together rise by its length if it was present.
 
 The proofs stop once `buffer` has lent a transfer's part of the core. That a device's writes there
 are read back is only tested.
@@ -113,7 +114,7 @@ memory of seven bytes:
 - `last_decision`'s method, `slide_cost` and `swap_cost`, and which plan or gap wins a tie.
 - How `traffic` is split between bytes slid and swapped out, the count of gaps, and that a call which
   needs no room moves nothing.
-- What `compact` and `swap_out` move and report, and that `compact` closes the gaps.
+- What `compact` moves and reports, and that it closes the gaps.
 - Which fault a bad number, a bad offset, a bad resize or a locked segment gets.
 
 `bytes_moved()` and `stranded()`, which are worked out from those figures, are tested by examples.

@@ -218,6 +218,13 @@ fn cut_image(edit image: List<u8>, length: Size) {
 pub fn Memory.swap_out(edit self, segment: Segment) fails Fault {
   claim succeeds == ((old self).descriptor(segment) is some(found) and not found.is_locked())
   claim if succeeds { not @has_present(segment) }
+  claim every block in (old @layout).blocks {
+    block.segment == segment or block_of(@table, block.segment) == block
+  }
+
+  claim if succeeds {
+    @traffic.displaced_since(old @traffic) == (block_of(old @table, segment)?.length else 0)
+  }
 
   descriptor = @descriptor(segment) else fail :no_such_segment
   if descriptor.is_locked() { fail :locked }
