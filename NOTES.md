@@ -5,9 +5,21 @@
   a byte swapped out counts the same as a byte slid. Any group that could slide could also be swapped
   out for the same price, so a slide is never strictly cheaper. It wins every tie, which is whenever
   the cheapest group has enough free space around it. Charging a swap twice would make slides more
-  common, but the plan would no longer be the one that moves the fewest bytes.
+  common, but the plan would no longer be the one that moves the fewest bytes. On the
+  demo's workload it would change the total moved by between 1% more and 8% less.
 - **Which memory is "stranded in gaps"?** Here it's the free memory outside the largest gap, which is
   what no single segment can use until something moves. The report gives the free total as well.
+- **Must a memory refuse another memory's transfer?** Here it accepts one that matches a locked
+  segment, as happens when two memories run the same steps. `small.unlock(large_transfer)` then frees
+  the segment to move during `small`'s own transfer. Two memories with the same history can only be
+  told apart by a name from the caller, or by random numbers, and the package would then no longer
+  just compute.
+- **May a transfer be dropped?** Here it may, so a fault that passes up between `lock` and `unlock`
+  leaves the segment locked for good. Declaring `Transfer` as `must finish` would make that a compile
+  error, but each call that can fault during a transfer would then need a `catch`.
+- **Should a growth be refused just because its segment is present?** Here, if locks leave no room,
+  growing a present segment faults, though the same call succeeds once it has been swapped out. The
+  alternative is to swap it out and succeed, so that the fault comes at its next access.
 
 ## Rules that must always hold
 1. An offset outside my segment always faults, and touches nothing.
@@ -36,4 +48,4 @@
   one whose `Transfer` is dropped without `unlock` stays for good.
 - If locked segments leave no stretch that's long enough, the call faults with `no_room`, and doesn't
   wait.
-- The backing store has no limit.
+- The backing store has no limit. A segment's bytes there take less than twice its length on the host.

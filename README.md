@@ -38,11 +38,12 @@ Add this folder to your project with `stet add DIR school/segments`.
 | `swap_out(segment)`, `compact()` | Moves things by hand |
 | `traffic` | The bytes slid, swapped out and swapped in so far, and `bytes_moved()`, their sum |
 | `gaps()` | The gaps' count, total and largest, and `stranded()`, the free bytes outside the largest |
-| `last_decision` | How room was last found, and what the best slide and the best swap would cost |
+| `last_decision` | How room was last found, and the cost of the best slide and the best swap that were weighed |
 | `descriptor(segment)`, `blocks()`, `core` | Looks at a descriptor, the memory's map or its bytes, without touching anything |
 
 A call that can't be done fails with a `Fault`, and changes nothing. Use a segment number or a
-transfer only with the memory that it came from. NOTES.md has the finer rules.
+transfer only with the memory that it came from. Unlock each transfer, even if a later call faults,
+or its segment stays locked for good. NOTES.md has the finer rules.
 
 ## The demo
 
@@ -60,7 +61,8 @@ runs one workload in memories of five sizes. It begins:
 
 bench/main.stet is built in the same way. An ordinary load takes 1 to 2 ns, with the addresses in
 the cache. Making room in a full memory sweeps the segments that are present, which takes about 3 µs
-for 900 of them and 0.7 ms for 118,000.
+for 900 of them and 0.7 ms for 118,000. Even if no bytes move, a segment that arrives, leaves or
+grows shifts the entries above it in the map, which takes 15 to 30 µs among 100,000.
 
 ## What's proved
 
@@ -103,7 +105,8 @@ are read back is only tested.
 ## What's checked at run time
 
 `unlock` and `buffer` panic unless the transfer matches a locked segment's number, base and length.
-A transfer from another memory, or from a copy of this one, isn't caught if it happens to match.
+A transfer from another memory, or from a copy of this one, isn't caught if it happens to match,
+and unlocking it then releases someone else's lock.
 
 ## What's only tested
 
@@ -121,3 +124,6 @@ memory of seven bytes:
 
 That an ordinary access has no other search or sweep is tested by test/access_work.sh. It counts the
 work of all six accesses, which has to be exactly the same with one segment as with 500 longer ones.
+
+That a deleted or shortened segment gives its space in the backing store back to the host is tested
+by tests/footprint.tests, under a limit on memory.
