@@ -48,4 +48,4 @@
   one whose `Transfer` is dropped without `unlock` stays for good.
 - If locked segments leave no stretch that's long enough, the call faults with `no_room`, and doesn't
   wait.
-- The backing store has no limit. A segment's bytes there take less than twice its length on the host.
+- The backing store has no limit.
