@@ -14,11 +14,13 @@ pub Segment is Shown {
 
 type State = vacant | absent | present
 
-// Where a segment is, and how long. The base means something only while the segment is present.
+// Where a segment is, how long it is, and what the clock read at its last use. The base means
+// something only while the segment is present.
 pub type Descriptor {
   pub readonly base: Size = 0,
   pub readonly length: Size = 0,
   pub readonly locks: Size = 0,
+  pub readonly last_use: Int? = none,
   generation: u32 = 0,
   state: State = :vacant,
 }
@@ -29,7 +31,13 @@ pub fn Descriptor.is_locked(self) -> Bool { @locks > 0 }
 
 // Whoever calls a method that could take a segment's bytes from under a transfer has to prove that
 // it isn't locked.
-pub type Table { entries: List<Descriptor> = [], vacant_slots: List<u32> = [] }
+pub type Table {
+  // The number of uses of all segments so far.
+  pub readonly clock: Int = 0,
+
+  entries: List<Descriptor> = [],
+  vacant_slots: List<u32> = [],
+}
   claim every slot in @vacant_slots { slot < @entries.size and @entries[slot].state is :vacant }
   claim every entry in @entries { entry.state is not :vacant or entry.locks == 0 }
   claim every slot, entry in @entries {
@@ -112,6 +120,15 @@ pub fn Table.set_length(edit self, segment: Segment, length: Size) {
   @entries[segment.slot].length = length
 }
 
+// Advances the clock, and stamps the descriptor that the caller has just found.
+pub inline fn Table.record_use(edit self, segment: Segment) {
+  proved require @find(segment) is not none
+  claim @has_only_used(old self, segment)
+
+  @clock += 1
+  @entries[segment.slot].last_use = @clock
+}
+
 pub fn Table.add_lock(edit self, segment: Segment) {
   require @find(segment) is not none
 
@@ -144,6 +161,15 @@ pub spec fn Table.keeps_deleted(self, earlier: Table) -> Bool {
 
 pub spec fn Table.keeps_others(self, earlier: Table, changed: Segment) -> Bool {
   every other: Segment { other == changed or @find(other) == earlier.find(other) }
+}
+
+// The clock has gone up by 1, that's the segment's last use, and nothing else has changed.
+pub spec fn Table.has_only_used(self, earlier: Table, segment: Segment) -> Bool {
+  was = earlier.find(segment) else return false
+  @clock == earlier.clock + 1
+    and @entries
+      == earlier.entries.with_item_at(segment.slot, Descriptor { ..was, last_use: @clock })
+    and @vacant_slots == earlier.vacant_slots
 }
 
 // Each segment that existed still does, and is as long as it was.

@@ -200,6 +200,7 @@ pub fn Memory.resize(edit self, segment: Segment, length: Int) fails Fault {
     @table.set_length(segment, length)
   } else if length > descriptor.length {
     @grow(@layout.position_of(descriptor.base), length)
+    @table.record_use(segment)
   } else {
     @shrink(@layout.position_of(descriptor.base), length)
   }
@@ -257,6 +258,10 @@ pub inline fn Memory.descriptor(self, segment: Segment) -> Descriptor? {
   @table.find(segment)
 }
 
+// Returns the number of uses so far. A use is a successful access of at least one byte, lock of a
+// segment that isn't empty, or growth of a present segment. A descriptor has its segment's last.
+pub fn Memory.clock(self) -> Int { @table.clock }
+
 // Returns the segments that are present, in order of address.
 pub fn Memory.blocks(self) -> [Block] { @layout.blocks }
 
@@ -282,7 +287,7 @@ pub inline fn Memory.load(edit self, segment: Segment, offset: Int) -> u8 fails 
   claim if succeeds { @holds(segment, offset, [result]) }
   claim if not (old self).is_inside(segment, offset, 1) { fails and identical(self, old self) }
   claim if (old self).present_address(segment, offset, 1) is some(at) {
-    succeeds and result == @core[at] and identical(self, old self)
+    succeeds and result == @core[at] and @has_only_read(old self, segment, 1)
   }
 
   claim if (old self).has_present(segment) { made_one_lookup() }
@@ -296,7 +301,7 @@ pub inline fn Memory.store(edit self, segment: Segment, offset: Int, byte: u8) f
   claim if succeeds { @has_stored(old self, segment, offset, [byte]) }
   claim if not (old self).is_inside(segment, offset, 1) { fails and identical(self, old self) }
   claim if (old self).present_address(segment, offset, 1) is some(at) {
-    succeeds and @has_only_written(old self, at, [byte])
+    succeeds and @has_only_written(old self, segment, at, [byte])
   }
 
   claim if (old self).has_present(segment) { made_one_lookup() }
@@ -311,7 +316,7 @@ pub inline fn Memory.load_word(edit self, segment: Segment, offset: Int) -> u64 
   claim if succeeds { @holds(segment, offset, result.le_bytes()) }
   claim if not (old self).is_inside(segment, offset, 8) { fails and identical(self, old self) }
   claim if (old self).present_address(segment, offset, 8) is some(at) {
-    succeeds and result == @core.load_le64(at) and identical(self, old self)
+    succeeds and result == @core.load_le64(at) and @has_only_read(old self, segment, 8)
   }
 
   claim if (old self).has_present(segment) { made_one_lookup() }
@@ -325,7 +330,7 @@ pub inline fn Memory.store_word(edit self, segment: Segment, offset: Int, word: 
   claim if succeeds { @has_stored(old self, segment, offset, word.le_bytes()) }
   claim if not (old self).is_inside(segment, offset, 8) { fails and identical(self, old self) }
   claim if (old self).present_address(segment, offset, 8) is some(at) {
-    succeeds and @has_only_written(old self, at, word.le_bytes())
+    succeeds and @has_only_written(old self, segment, at, word.le_bytes())
   }
 
   claim if (old self).has_present(segment) { made_one_lookup() }
@@ -342,7 +347,7 @@ pub fn Memory.read(edit self, segment: Segment, offset: Int, count: Int) -> List
   claim if succeeds { result.size == count and @holds(segment, offset, result) }
   claim if not (old self).is_inside(segment, offset, count) { fails and identical(self, old self) }
   claim if (old self).present_address(segment, offset, count) is some(at) {
-    succeeds and result == @core[at..at + count] and identical(self, old self)
+    succeeds and result == @core[at..at + count] and @has_only_read(old self, segment, count)
   }
 
   claim if (old self).has_present(segment) { made_one_lookup() }
@@ -362,7 +367,7 @@ pub fn Memory.write(edit self, segment: Segment, offset: Int, bytes: [u8]) fails
   }
 
   claim if (old self).present_address(segment, offset, bytes.size) is some(at) {
-    succeeds and @has_only_written(old self, at, bytes)
+    succeeds and @has_only_written(old self, segment, at, bytes)
   }
 
   claim if (old self).has_present(segment) { made_one_lookup() }
@@ -456,7 +461,7 @@ fn show_lock(edit map: Layout, table: Table, segment: Segment) {
 }
 
 // Checks that the `count` bytes at `offset` are all inside the segment, brings it in if it's
-// absent, and returns their physical address.
+// absent, records the use, and returns their physical address.
 inline fn Memory.translate(edit self, segment: Segment, offset: Int, count: Int) -> Int
     fails Fault {
   claim @has_made_room_for_arrivals(old self)
@@ -469,11 +474,16 @@ inline fn Memory.translate(edit self, segment: Segment, offset: Int, count: Int)
 
   descriptor = @descriptor(segment) else fail :no_such_segment
   if offset < 0 or count < 0 or offset > descriptor.length - count { fail :out_of_bounds }
-  if descriptor.is_present() { return descriptor.base + offset }
+  if descriptor.is_present() {
+    if count > 0 { @table.record_use(segment) }
+    return descriptor.base + offset
+  }
 
   // An access of no bytes touches nothing. So an empty segment is never brought in.
   if count == 0 { return 0 }
-  @bring_in(segment, descriptor.length) + offset
+  base = @bring_in(segment, descriptor.length)
+  @table.record_use(segment)
+  base + offset
 }
 
 // Makes an absent segment present, and returns its base.

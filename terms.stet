@@ -13,8 +13,28 @@ spec fn Memory.present_address(self, segment: Segment, offset: Int, count: Int) 
   if found.is_present() and @is_inside(segment, offset, count) { found.base + offset } else { none }
 }
 
-spec fn Memory.has_only_written(self, earlier: Memory, at: Int, bytes: [u8]) -> Bool {
-  identical(self, Memory { ..earlier, core: @core })
+// Outside the core, all that has changed is that an access of `count` bytes has been recorded.
+spec fn Memory.has_only_accessed(self, earlier: Memory, segment: Segment, count: Int) -> Bool {
+  identical(self, Memory { ..earlier, core: @core, table: @table })
+    and if count > 0 {
+      @table.has_only_used(earlier.table, segment)
+    } else {
+      identical(@table, earlier.table)
+    }
+}
+
+spec fn Memory.has_only_read(self, earlier: Memory, segment: Segment, count: Int) -> Bool {
+  @has_only_accessed(earlier, segment, count) and @core == earlier.core
+}
+
+spec fn Memory.has_only_written(
+  self,
+  earlier: Memory,
+  segment: Segment,
+  at: Int,
+  bytes: [u8],
+) -> Bool {
+  @has_only_accessed(earlier, segment, bytes.size)
     and 0 <= at <= earlier.core.size - bytes.size
     and @core == earlier.core[..at] + bytes + earlier.core[at + bytes.size..]
 }

@@ -34,6 +34,9 @@ type Run {
 
   // For each segment that has been swapped out, how many of its bytes are in the backing store.
   stored: Map<Segment, Int> = Map(),
+
+  // The segment of each use so far, in order.
+  history: List<Segment> = [],
 }
 
 fn Run.pick(self, choice: u8) -> Segment {
@@ -64,12 +67,14 @@ fn Run.perform(edit self, step: Step) {
   }
 
   @check_decision(before, needs_room)
+  if needs_room is some(segment) { @history.push(segment) }
+  @check_uses()
   @check_segments()
   @check_transfers()
   @check_gaps()
 }
 
-// Each step returns the segment that it should have made room for, if any.
+// Each step returns the segment that it used, and so should have made room for, if any.
 
 fn Run.create(edit self, length: Int) -> Segment? {
   if length < 0 or length > @memory.core.size {
@@ -141,10 +146,11 @@ fn Run.resize(edit self, segment: Segment, length: Int) -> Segment? {
 
   expect fault_of(() => @memory.resize(segment, length)) == fault
   if fault is not none { return none }
+  has_grown = length > @contents[segment].size
   @contents[segment].truncate(length)
   @contents[segment].grow_to(length, 0)
   if edit @stored.get(segment) is some(stored) { stored = min(stored, length) }
-  if is_present and length > 0 { segment } else { none }
+  if is_present and has_grown { segment } else { none }
 }
 
 fn Run.swap_out(edit self, segment: Segment) -> Segment? {
@@ -269,6 +275,17 @@ fn Run.check_decision(self, before: Memory, needs_room: Segment?) {
   }
 }
 
+fn Run.last_use(self, segment: Segment) -> Int? {
+  @history.find_last_where(used => used == segment).map(at => at + 1)
+}
+
+fn Run.check_uses(self) {
+  expect @memory.clock() == @history.size
+  for segment, _ in @contents {
+    expect @memory.descriptor(segment)?.last_use == @last_use(segment)
+  }
+}
+
 fn Run.check_segments(self) {
   expect @deleted.all(segment => @memory.descriptor(segment) is none)
   expect @memory.blocks().all(block => @contents.has(block.segment))
@@ -339,8 +356,12 @@ fn run_from(drawing: Str) -> Run {
     _ = run.create(letters.size)
     segment = run.contents.keys().last() else panic("one was just made")
     _ = run.write(segment, 0, letters.size)
+    run.history.push(segment)
     if letters[0] == '.' { fillers.push(segment) }
-    if letters[0] is 'A'..='Z' { _ = run.lock(segment) }
+    if letters[0] is 'A'..='Z' {
+      _ = run.lock(segment)
+      run.history.push(segment)
+    }
   }
 
   for filler in fillers { _ = run.delete(filler) }
