@@ -29,6 +29,10 @@ pub fn Descriptor.is_present(self) -> Bool { @state is :present }
 
 pub fn Descriptor.is_locked(self) -> Bool { @locks > 0 }
 
+// The segments whose last use is within a window, present or absent, with the most recently used
+// first. `bytes` is the total of their current lengths.
+pub data WorkingSet { members: List<Segment>, bytes: Int }
+
 // Whoever calls a method that could take a segment's bytes from under a transfer has to prove that
 // it isn't locked.
 pub type Table {
@@ -65,6 +69,32 @@ pub inline fn Table.find(self, segment: Segment) -> Descriptor? {
 }
 
 pub spec fn Table.is_unlocked(self, segment: Segment) -> Bool { @find(segment)?.locks == 0 }
+
+// Returns the number of uses since a segment's last, which is the largest window that leaves it out
+// of the working set. Every window leaves out one that's deleted, or has never been used.
+pub fn Table.age(self, segment: Segment) -> Int {
+  last_use = @find(segment)?.last_use else return Int.max_value()
+  @clock - last_use
+}
+
+// A window of 0 has no members, so it needs no lookup.
+pub fn Table.is_member(self, segment: Segment, window: Int) -> Bool {
+  window > 0 and @age(segment) < window
+}
+
+pub fn Table.working_set(self, window: Int) -> WorkingSet {
+  var members = List<Segment>(), bytes = 0
+  for slot, entry in @entries {
+    segment = Segment { slot: u32(slot), generation: entry.generation }
+    if @is_member(segment, window) {
+      members.push(segment)
+      bytes += entry.length
+    }
+  }
+
+  members.sort_by_int(segment => @age(segment))
+  WorkingSet { members, bytes }
+}
 
 // Adds an absent segment. Returns none if all 2^32 slots are used up.
 pub fn Table.add(edit self, length: Size) -> Segment? {

@@ -14,12 +14,20 @@ import ./planner { Candidates, Plan, ceiling_of, floor_of, has_no_lock }
 
 pub type Segment = descriptors.Segment
 pub type Descriptor = descriptors.Descriptor
+pub type WorkingSet = descriptors.WorkingSet
 pub type Block = layout.Block
 pub type Method = planner.Method
 
 const word_size = 8
 
-pub type Fault = no_such_segment | out_of_bounds | bad_length | locked | no_room | out_of_numbers
+pub type Fault =
+  | no_such_segment
+  | out_of_bounds
+  | bad_length
+  | locked
+  | no_room
+  | out_of_numbers
+  | bad_window
 
 pub Fault is Shown {
   fn text(self) -> Text {
@@ -30,6 +38,7 @@ pub Fault is Shown {
       :locked => "the segment is locked for a transfer"
       :no_room => "locked segments leave no stretch of memory that's long enough"
       :out_of_numbers => "the segment numbers are used up"
+      :bad_window => "the window can't be negative"
     }
   }
 }
@@ -83,6 +92,9 @@ pub type Memory {
   // The physical memory. Gaps still hold whatever was last there.
   pub readonly core: List<u8>,
 
+  // The working set is the segments that had any of this many latest uses.
+  pub readonly window: Int = 0,
+
   pub readonly traffic: Traffic = Traffic {},
   pub readonly last_decision: Decision? = none,
   table: Table = Table.new(),
@@ -92,6 +104,7 @@ pub type Memory {
   images: Map<Segment, List<u8>> = Map(),
 }
   claim @core.size == @layout.capacity
+  claim @window >= 0
   // The map and the descriptors agree on which segments are present, and on their bases, lengths
   // and locks.
   claim agree(@table, @layout.blocks)
@@ -251,6 +264,18 @@ pub fn Memory.compact(edit self) {
   }
 }
 
+// Changes the window, and moves nothing. Uses from before it was set count too.
+pub fn Memory.set_window(edit self, window: Int) fails Fault {
+  claim if window < 0 {
+    fails :bad_window
+  } else {
+    succeeds and identical(self, Memory { ..old self, window })
+  }
+
+  if window < 0 { fail :bad_window }
+  @window = window
+}
+
 // Returns a copy of a segment's descriptor, without touching the segment.
 pub inline fn Memory.descriptor(self, segment: Segment) -> Descriptor? {
   claim if @table.is_deleted(segment) { result is none }
@@ -261,6 +286,8 @@ pub inline fn Memory.descriptor(self, segment: Segment) -> Descriptor? {
 // Returns the number of uses so far. A use is a successful access of at least one byte, lock of a
 // segment that isn't empty, or growth of a present segment. A descriptor has its segment's last.
 pub fn Memory.clock(self) -> Int { @table.clock }
+
+pub fn Memory.working_set(self) -> WorkingSet { @table.working_set(@window) }
 
 // Returns the segments that are present, in order of address.
 pub fn Memory.blocks(self) -> [Block] { @layout.blocks }

@@ -3,7 +3,7 @@
 // moved, and whether any other way would have moved less.
 
 import random
-import segments { Block, Fault, Gaps, Memory, Segment, Transfer }
+import segments { Block, Fault, Gaps, Memory, Segment, Transfer, WorkingSet }
 import ../drawings { all_drawings }
 import ./decisions { expected_decision }
 
@@ -24,6 +24,7 @@ type Step =
   | compact
   | lock(u8)
   | unlock(u8)
+  | set_window(Int)
 
 type Run {
   memory: Memory = Memory.new(capacity),
@@ -31,6 +32,7 @@ type Run {
   deleted: List<Segment> = [],
   transfers: List<Transfer> = [],
   last_byte: u8 = 0,
+  window: Int = 0,
 
   // For each segment that has been swapped out, how many of its bytes are in the backing store.
   stored: Map<Segment, Int> = Map(),
@@ -56,6 +58,7 @@ fn Run.perform(edit self, step: Step) {
     :compact => @compact()
     :lock(choice) => @lock(@pick(choice))
     :unlock(choice) => @unlock(choice)
+    :set_window(window) => @set_window(window)
   }
 
   moved = @check_traffic(before)
@@ -202,6 +205,17 @@ fn Run.unlock(edit self, choice: u8) -> Segment? {
   none
 }
 
+fn Run.set_window(edit self, window: Int) -> Segment? {
+  if window < 0 {
+    expect @memory.set_window(window) fails :bad_window
+  } else {
+    @memory.set_window(window)
+    @window = window
+  }
+
+  none
+}
+
 fn Run.access_fault(self, segment: Segment, offset: Int, count: Int) -> Fault? {
   bytes = @contents.get(segment) else return :no_such_segment
   if offset < 0 or count < 0 or offset + count > bytes.size { return :out_of_bounds }
@@ -279,8 +293,21 @@ fn Run.last_use(self, segment: Segment) -> Int? {
   @history.find_last_where(used => used == segment).map(at => at + 1)
 }
 
+// The undeleted segments among the latest uses, with the most recent first.
+fn Run.members(self, window: Int) -> List<Segment> {
+  var found = List<Segment>()
+  for segment in reverse @history.last_items(min(window, @history.size)) {
+    if @contents.has(segment) { found.push_unique(segment) }
+  }
+
+  found
+}
+
 fn Run.check_uses(self) {
-  expect @memory.clock() == @history.size
+  members = @members(@window)
+  expect @memory.working_set()
+    == WorkingSet { members, bytes: members.sum(member => @contents[member].size) }
+  expect @memory.clock() == @history.size and @memory.window == @window
   for segment, _ in @contents {
     expect @memory.descriptor(segment)?.last_use == @last_use(segment)
   }
