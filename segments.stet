@@ -57,6 +57,9 @@ pub data Decision {
   // since no other could be cheaper. Otherwise every plan is.
   slide_cost: Int?,
   swap_cost: Int?,
+
+  // The other segments that were slid or swapped out, in order of their former addresses.
+  displaced: List<Segment>,
 }
 
 // The work that a memory has done since it was made.
@@ -525,6 +528,7 @@ fn Memory.bring_in(edit self, segment: Segment, length: Size) -> Size fails Faul
   proof cost_of_arriving(self, segment, length)
   candidates = planner.weigh(@layout, length)
   plan = candidates.cheapest() else fail :no_room
+  made = decision(@layout, segment, plan, candidates)
   @make_room(plan, length)
 
   image = @images.swap_remove(segment) else []
@@ -534,7 +538,7 @@ fn Memory.bring_in(edit self, segment: Segment, length: Size) -> Size fails Faul
 
   @traffic.arrivals += 1
   @traffic.swapped_in += image.size
-  @last_decision = decision(segment, plan, candidates)
+  @last_decision = made
   block.base
 }
 
@@ -563,8 +567,9 @@ fn Memory.grow(edit self, at: Size, length: Size) fails Fault {
   @table.set_length(block.segment, length)
   proof removal_keeps_agreement(@table, old self, at)
   prove @keeps_other_bytes(old self, segment)
+  made = decision(@layout, block.segment, plan, candidates)
   @resettle(block, length, plan)
-  @last_decision = decision(block.segment, plan, candidates)
+  @last_decision = made
 }
 
 // Carries out the plan for a growing segment, whose bytes are still in the block that it had.
@@ -609,13 +614,15 @@ fn Memory.shrink(edit self, at: Size, length: Size) {
   }
 }
 
-fn decision(segment: Segment, plan: Plan, candidates: Candidates) -> Decision {
+// Describes a plan, given the layout from before it's carried out.
+fn decision(map: Layout, segment: Segment, plan: Plan, candidates: Candidates) -> Decision {
   Decision {
     segment,
     method: plan.method,
     cost: plan.cost,
     slide_cost: candidates.slide?.cost,
     swap_cost: candidates.swap_out?.cost,
+    displaced: map.blocks[plan.first..plan.end].map(block => block.segment),
   }
 }
 

@@ -115,8 +115,15 @@ test "neighbors slide together when a swap would be no cheaper" {
 
   segment = memory.holding("xxx")
   expect memory.drawing() == "aaaabxxxc..dddd"
-  expect memory.last_decision
-    == Decision { segment, method: :slide, cost: 1, slide_cost: 1, swap_cost: 1 }
+  expect memory.last_decision == Decision {
+    segment,
+    method: :slide,
+    cost: 1,
+    slide_cost: 1,
+    swap_cost: 1,
+    displaced: [memory.named('b')],
+  }
+
   expect memory.traffic.slid == 1 and memory.traffic.bytes_moved() == 1
   expect memory.gaps().stranded() == 0
 }
@@ -126,8 +133,14 @@ test "a group is swapped out when that moves less, and comes back as it was" {
   (b, c) = (memory.named('b'), memory.named('c'))
   segment = memory.holding("xxxxxx")
   expect memory.drawing() == "..aaaaaxxxxxxddddd."
-  expect memory.last_decision
-    == Decision { segment, method: :swap_out, cost: 3, slide_cost: 13, swap_cost: 3 }
+  expect memory.last_decision == Decision {
+    segment,
+    method: :swap_out,
+    cost: 3,
+    slide_cost: 13,
+    swap_cost: 3,
+    displaced: [b, c],
+  }
 
   expect memory.read(c, 0, 2) == "cc".bytes and memory.load(b, 0) == 'b'
   expect memory.drawing() == "ccaaaaaxxxxxxdddddb"

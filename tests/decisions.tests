@@ -3,7 +3,7 @@
 
 import segments { Block, Decision, Memory, Method, Segment }
 
-data Way { method: Method, base: Int, cost: Int }
+data Way { method: Method, base: Int, cost: Int, displaced: List<Segment> = [] }
 
 // Returns what a memory should decide when a segment needs `length` bytes, and the segment's base.
 pub fn expected_decision(memory: Memory, segment: Segment, length: Int) -> (Decision, Int) {
@@ -46,6 +46,7 @@ pub fn expected_decision(memory: Memory, segment: Segment, length: Int) -> (Deci
     cost: chosen.cost,
     slide_cost: least_cost(ways, :slide),
     swap_cost: least_cost(ways, :swap_out),
+    displaced: chosen.displaced,
   }
 
   (decision, chosen.base)
@@ -59,10 +60,11 @@ fn ways_within(blocks: [Block], from: Int, to: Int, length: Int, pivot: Int) -> 
   if group.any(block => block.is_locked) { return [] }
 
   cost = group.sum(block => Int(block.length))
-  var ways: List<Way> = [Way { method: :swap_out, base: from, cost }]
+  displaced = group.map(block => block.segment)
+  var ways: List<Way> = [Way { method: :swap_out, base: from, cost, displaced }]
   if to - from - cost >= length {
     going_down = group.filter(block => block.base < pivot).sum(block => Int(block.length))
-    ways.push(Way { method: :slide, base: from + going_down, cost })
+    ways.push(Way { method: :slide, base: from + going_down, cost, displaced })
   }
 
   ways

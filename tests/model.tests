@@ -284,6 +284,10 @@ fn Run.check_decision(self, before: Memory, needs_room: Segment?) {
     (decision, base) = expected_decision(before, segment, @contents[segment].size)
     expect @memory.last_decision == decision
     expect block_of(@memory, segment) is some(block) and block.base == base
+
+    displaced =
+      before.blocks().filter(was => was.segment != segment and not @memory.blocks().has(was))
+    expect decision.displaced == displaced.map(was => was.segment)
   } else {
     expect @memory.last_decision == before.last_decision
   }
