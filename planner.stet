@@ -1,7 +1,9 @@
-// Decides how to make room for a segment. It only reads the layout, and moves nothing itself.
+// Decides how to make room for a segment. It only reads the layout and the descriptors, and moves
+// nothing itself.
 
 part proofs/planner
 
+import ./descriptors { Table }
 import ./layout { Block, Layout }
 
 // A plan uses a gap as it is, slides a group of neighbors together, or swaps such a group out.
@@ -11,8 +13,9 @@ pub type Method = fit | slide | swap_out
 // go down and the rest go up. The segment ends up at `base`, and the plan moves `cost` bytes.
 pub data Plan { method: Method, first: Size, split: Size, end: Size, base: Int, cost: Int }
 
-// The cheapest plan of each method. Where a gap fits, no group is looked for.
-pub data Candidates { fit: Plan? = none, slide: Plan? = none, swap_out: Plan? = none }
+// The cheapest plan of each method that swaps out no member of the working set under `window`.
+// Where a gap fits, no group is looked for.
+pub data Candidates { window: Int, fit: Plan? = none, slide: Plan? = none, swap_out: Plan? = none }
 
 // A tie goes to the plan that disturbs the least, so nothing is swapped out if a slide is as cheap.
 pub fn Candidates.cheapest(self) -> Plan? { cheaper(cheaper(@fit, @slide), @swap_out) }
@@ -23,8 +26,9 @@ fn cheaper(preferred: Plan?, other: Plan?) -> Plan? {
   if other is some(rival) and rival.cost < kept.cost { rival } else { kept }
 }
 
-// Finds the ways to make room for an absent segment of `need` bytes.
-pub fn weigh(layout: Layout, need: Size) -> Candidates {
+// Finds the ways to make room for an absent segment of `need` bytes. If `window` leaves none, it
+// goes by the largest window that does.
+pub fn weigh(layout: Layout, table: Table, window: Int, need: Size) -> Candidates {
   require need > 0
   claim are_sound(layout, result, need)
   claim if result.cheapest() is some(plan) { moves_only_what_is_in_the_way(layout, plan, need) }
@@ -39,12 +43,22 @@ pub fn weigh(layout: Layout, need: Size) -> Candidates {
   if layout.best_fit(need) is some(gap) {
     plan = fit_in(gap, layout.gap_start(gap))
     proof group_has_all_in_the_way(layout, plan, need)
-    return Candidates { fit: plan }
+    return Candidates { window, fit: plan }
   }
 
-  candidates = Candidates {
-    slide: if layout.free() >= need { cheapest_group(layout, :slide, need) } else { none },
-    swap_out: cheapest_group(layout, :swap_out, need),
+  var candidates = Candidates {
+    window,
+    slide: if layout.free() >= need {
+      cheapest_group(layout, table, window, :slide, need)
+    } else {
+      none
+    },
+    swap_out: cheapest_group(layout, table, window, :swap_out, need),
+  }
+
+  if candidates.cheapest() is none and widest_window(layout, table, need) is some(narrower) {
+    candidates.window = narrower
+    candidates.swap_out = cheapest_group(layout, table, narrower, :swap_out, need)
   }
 
   prove every base in 0..=layout.capacity - need {
@@ -61,7 +75,13 @@ pub fn weigh(layout: Layout, need: Size) -> Candidates {
 
 // Finds the ways to give a present segment `need` bytes, in a layout that its block has been taken
 // out of. It can stay where it is and push away the neighbors above it, or move as well.
-pub fn weigh_growth(layout: Layout, grower: Block, need: Size) -> Candidates {
+pub fn weigh_growth(
+  layout: Layout,
+  table: Table,
+  window: Int,
+  grower: Block,
+  need: Size,
+) -> Candidates {
   require 0 < grower.length < need
   spec has_left = layout.is_free(grower.base, grower.length)
   claim if has_left and result.cheapest() is some(plan) {
@@ -82,18 +102,20 @@ pub fn weigh_growth(layout: Layout, grower: Block, need: Size) -> Candidates {
   if layout.gap_end(gap) - grower.base >= need {
     plan = fit_in(gap, grower.base)
     proof if has_left { group_has_all_in_the_way(layout, plan, need) }
-    return Candidates { fit: plan }
+    return Candidates { window, fit: plan }
   }
 
-  elsewhere = weigh(layout, need)
+  // Room that's made in place would do for an absent segment too, so both go by the same window.
+  elsewhere = weigh(layout, table, window, need)
   candidates = Candidates {
+    window: elsewhere.window,
     fit: with_move(layout, grower, elsewhere.fit),
     slide: cheaper(
-      group_above(layout, grower, :slide, need),
+      group_above(layout, table, elsewhere.window, grower, :slide, need),
       with_move(layout, grower, elsewhere.slide),
     ),
     swap_out: cheaper(
-      group_above(layout, grower, :swap_out, need),
+      group_above(layout, table, elsewhere.window, grower, :swap_out, need),
       with_move(layout, grower, elsewhere.swap_out),
     ),
   }
@@ -140,7 +162,14 @@ fn with_move(layout: Layout, grower: Block, candidate: Plan?) -> Plan? {
 }
 
 // Returns the smallest group just above a segment that lets it grow without moving.
-fn group_above(layout: Layout, grower: Block, method: Method, need: Size) -> Plan? {
+fn group_above(
+  layout: Layout,
+  table: Table,
+  window: Int,
+  grower: Block,
+  method: Method,
+  need: Size,
+) -> Plan? {
   proved require method is not :fit
   spec gap = layout.position_of(grower.base)
   claim if layout.is_free(grower.base, grower.length)
@@ -168,7 +197,7 @@ fn group_above(layout: Layout, grower: Block, method: Method, need: Size) -> Pla
     }
 
     block = layout.blocks[last]
-    if block.is_locked { break }
+    if not may_move(table, window, method, block) { break }
     cost += block.length
     if layout.gap_end(last + 1) - bytes_that_stay(method, cost) - grower.base >= need {
       return Plan { method, first, split: first, end: last + 1, base: grower.base, cost }
@@ -181,8 +210,14 @@ fn group_above(layout: Layout, grower: Block, method: Method, need: Size) -> Pla
 // Returns the group with the fewest bytes that leaves `need` bytes free, and the lowest if several
 // tie. Adding a block to a group never leaves less room, so one sweep is enough. The group grows at
 // the top, and then sheds blocks from the bottom for as long as it's large enough. It starts
-// afresh above each locked block.
-inline fn cheapest_group(layout: Layout, method: Method, need: Size) -> Plan? {
+// afresh above each block that it may not move.
+inline fn cheapest_group(
+  layout: Layout,
+  table: Table,
+  window: Int,
+  method: Method,
+  need: Size,
+) -> Plan? {
   proved require method is not :fit
   claim if result is some(plan) { plan.method == method and is_sound(layout, plan, need) }
   claim beats_groups_below(result, layout, method, need, layout.blocks.size)
@@ -194,7 +229,7 @@ inline fn cheapest_group(layout: Layout, method: Method, need: Size) -> Plan? {
       and cost == bytes_in(layout, first, last)
     invariant beats_groups_across(best, layout, first, last)
 
-    if block.is_locked {
+    if not may_move(table, window, method, block) {
       (first, floor, cost) = (last + 1, block.end(), 0)
       continue
     }
@@ -226,6 +261,41 @@ inline fn cheapest_group(layout: Layout, method: Method, need: Size) -> Plan? {
   }
 
   best
+}
+
+// A locked segment never moves. A member of the working set may slide, but isn't swapped out.
+fn may_move(table: Table, window: Int, method: Method, block: Block) -> Bool {
+  not block.is_locked and not (method is :swap_out and table.is_member(block.segment, window))
+}
+
+// Returns the largest window under which some group can be swapped out to leave `need` bytes free.
+// A group can go under any window up to the age of its youngest block. This sweeps once, as
+// `cheapest_group` does, so its time doesn't depend on the window or the clock.
+fn widest_window(layout: Layout, table: Table, need: Size) -> Int? {
+  ages = layout.blocks.map(block => age_of(table, block))
+
+  // `youngest` has the position of the group's youngest block, then of the youngest above that one,
+  // and so on.
+  var widest = -1, first = 0, youngest = Deque<Size>()
+  for last, age in ages {
+    while youngest.last() is some(at) and ages[at] >= age { youngest.pop_back() }
+    youngest.push_back(last)
+
+    // Only a group without its youngest block could do better, so it sheds all up to that one.
+    ceiling = layout.gap_end(last + 1)
+    while youngest.first() is some(at) and ceiling - layout.gap_start(first) >= need {
+      widest = max(widest, ages[at])
+      first = at + 1
+      youngest.pop_front()
+    }
+  }
+
+  if widest >= 0 { widest } else { none }
+}
+
+// A locked block counts as too young for any window.
+fn age_of(table: Table, block: Block) -> Int {
+  if block.is_locked { -1 } else { table.age(block.segment) }
 }
 
 // How much memory a group still takes up once the plan has been carried out.

@@ -3,7 +3,7 @@ import ./drawings { all_drawings, layout_of }
 // Describes the chosen plan as its method, the letters of its group, its base and its cost.
 fn chosen(drawing: Str, need: Size) -> Text {
   layout = layout_of(drawing)
-  plan = weigh(layout, need).cheapest() else return "no room"
+  plan = weigh(layout, Table.new(), 0, need).cheapest() else return "no room"
   group = layout.blocks[plan.first..plan.end].map(block => u8(block.segment.slot))
   "{plan.method} [{group.utf8_lossy()}] at {plan.base} for {plan.cost}"
 }
@@ -74,7 +74,7 @@ test "in every memory of eight bytes, no way of making room moves less than the 
   for drawing in all_drawings(8) {
     layout = layout_of(drawing)
     for need in 1..=8 {
-      candidates = weigh(layout, need)
+      candidates = weigh(layout, Table.new(), 0, need)
       least = least_possible_cost(drawing, need)
       expect candidates.cheapest()?.cost == least
       if least != 0 {

@@ -51,10 +51,14 @@ pub data Decision {
   method: Method,
   cost: Int,
 
-  // The cheapest plan of each kind that was weighed, if any. None are weighed if the room is there
-  // for nothing: a gap for an absent segment, or free bytes just above a growing one. If a growing
-  // segment could move to a gap, only the plans that leave it where it is are weighed against that,
-  // since no other could be cheaper. Otherwise every plan is.
+  // A plan was a candidate if it swapped out no member of the working set under this window. It's
+  // the memory's window, unless that left no candidate and a swap was forced.
+  window: Int,
+
+  // The cheapest candidate of each kind that was weighed, if any. None are weighed if the room is
+  // there for nothing: a gap for an absent segment, or free bytes just above a growing one. If a
+  // growing segment could move to a gap, only those that leave it where it is are weighed against
+  // that, since no other could be cheaper. Otherwise every candidate is.
   slide_cost: Int?,
   swap_cost: Int?,
 
@@ -72,6 +76,9 @@ pub data Traffic {
 
   swapped_out: Int = 0,
   swapped_in: Int = 0,
+
+  // The number of calls that could only make room by swapping out some of the working set.
+  forced_swaps: Int = 0,
 }
 
 pub fn Traffic.bytes_moved(self) -> Int { @slid + @swapped_out + @swapped_in }
@@ -526,7 +533,7 @@ fn Memory.bring_in(edit self, segment: Segment, length: Size) -> Size fails Faul
   }
 
   proof cost_of_arriving(self, segment, length)
-  candidates = planner.weigh(@layout, length)
+  candidates = planner.weigh(@layout, @table, @window, length)
   plan = candidates.cheapest() else fail :no_room
   made = decision(@layout, segment, plan, candidates)
   @make_room(plan, length)
@@ -538,7 +545,7 @@ fn Memory.bring_in(edit self, segment: Segment, length: Size) -> Size fails Faul
 
   @traffic.arrivals += 1
   @traffic.swapped_in += image.size
-  @last_decision = made
+  @report(made)
   block.base
 }
 
@@ -555,7 +562,7 @@ fn Memory.grow(edit self, at: Size, length: Size) fails Fault {
   block = @layout.blocks[at]
   @layout.remove(at)
   proof cost_of_growing(old self, @layout, at, length)
-  candidates = planner.weigh_growth(@layout, block, length)
+  candidates = planner.weigh_growth(@layout, @table, @window, block, length)
   plan = candidates.cheapest() else {
     @layout.replace(at, at, [block])
     prove @layout.blocks == old @layout.blocks
@@ -569,7 +576,7 @@ fn Memory.grow(edit self, at: Size, length: Size) fails Fault {
   prove @keeps_other_bytes(old self, segment)
   made = decision(@layout, block.segment, plan, candidates)
   @resettle(block, length, plan)
-  @last_decision = made
+  @report(made)
 }
 
 // Carries out the plan for a growing segment, whose bytes are still in the block that it had.
@@ -620,10 +627,16 @@ fn decision(map: Layout, segment: Segment, plan: Plan, candidates: Candidates) -
     segment,
     method: plan.method,
     cost: plan.cost,
+    window: candidates.window,
     slide_cost: candidates.slide?.cost,
     swap_cost: candidates.swap_out?.cost,
     displaced: map.blocks[plan.first..plan.end].map(block => block.segment),
   }
+}
+
+fn Memory.report(edit self, take made: Decision) {
+  if made.window < @window { @traffic.forced_swaps += 1 }
+  @last_decision = made
 }
 
 // Gives a block to its segment. Only the first `filled` bytes are the segment's own so far, and the

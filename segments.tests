@@ -119,6 +119,7 @@ test "neighbors slide together when a swap would be no cheaper" {
     segment,
     method: :slide,
     cost: 1,
+    window: 0,
     slide_cost: 1,
     swap_cost: 1,
     displaced: [memory.named('b')],
@@ -137,6 +138,7 @@ test "a group is swapped out when that moves less, and comes back as it was" {
     segment,
     method: :swap_out,
     cost: 3,
+    window: 0,
     slide_cost: 13,
     swap_cost: 3,
     displaced: [b, c],

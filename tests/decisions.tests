@@ -39,11 +39,19 @@ pub fn expected_decision(memory: Memory, segment: Segment, length: Int) -> (Deci
     }
   }
 
+  // Every window above the clock has the same members, so those needn't be tried one by one.
+  var window = memory.window
+  while window > 0 and not ways.any(way => is_candidate(memory, window, way)) {
+    window = min(window - 1, memory.clock())
+  }
+
+  ways.retain(way => is_candidate(memory, window, way))
   chosen = ways.min_by(way => (way.cost, rank(way.method))) else panic("there's no room")
   decision = Decision {
     segment,
     method: chosen.method,
     cost: chosen.cost,
+    window,
     slide_cost: least_cost(ways, :slide),
     swap_cost: least_cost(ways, :swap_out),
     displaced: chosen.displaced,
@@ -68,6 +76,12 @@ fn ways_within(blocks: [Block], from: Int, to: Int, length: Int, pivot: Int) -> 
   }
 
   ways
+}
+
+fn is_candidate(memory: Memory, window: Int, way: Way) -> Bool {
+  way.method is not :swap_out or not way.displaced.any(segment => {
+    memory.descriptor(segment)?.last_use is some(last_use) and last_use > memory.clock() - window
+  })
 }
 
 fn is_fit(way: Way) -> Bool { way.method is :fit }

@@ -61,9 +61,11 @@ fn Run.perform(edit self, step: Step) {
     :set_window(window) => @set_window(window)
   }
 
-  moved = @check_traffic(before)
+  moved = @check_traffic(before, needs_room)
   if needs_room is some(segment) {
-    expect moved == @least_cost(before, segment, @contents[segment].size)
+    // Sparing the working set may cost more than this, and `check_decision` says just how much.
+    least = @least_cost(before, segment, @contents[segment].size) else panic("it found room")
+    if @window == 0 { expect moved == least } else { expect moved >= least }
     if moved > 0 { expect @memory.last_decision?.cost == moved }
   } else if step is not :swap_out(_) | :compact {
     expect moved == 0
@@ -255,7 +257,7 @@ fn Run.least_cost(self, before: Memory, segment: Segment, length: Int) -> Int? {
 }
 
 // Compares the report with what the last step did, and returns the bytes that it slid or sent out.
-fn Run.check_traffic(edit self, before: Memory) -> Int {
+fn Run.check_traffic(edit self, before: Memory, needs_room: Segment?) -> Int {
   var expected = before.traffic
   for block in before.blocks() {
     if block_of(@memory, block.segment) is some(now) {
@@ -263,6 +265,9 @@ fn Run.check_traffic(edit self, before: Memory) -> Int {
     } else if @contents.get(block.segment) is some(bytes) and not bytes.is_empty() {
       expected.swapped_out += block.length
       @stored[block.segment] = block.length
+      if needs_room is not none and @members(@window).has(block.segment) {
+        expected.forced_swaps = before.traffic.forced_swaps + 1
+      }
     }
   }
 
@@ -380,6 +385,16 @@ test "a crowded memory agrees with the model" {
   expect run.memory.traffic.slid > 0 and run.memory.traffic.swapped_in > 0
 }
 
+test "a crowded memory agrees with the model as its window changes" {
+  var run = Run {}, rng = random.new(each(1..=8))
+  for window in [3, 1, 8, 0, 2, Int.max_value(), 5, 20] {
+    run.perform(:set_window(window))
+    for _ in 0..250 { run.perform(crowded_step(edit rng, run)) }
+  }
+
+  expect run.memory.traffic.slid > 0 and run.memory.traffic.forced_swaps > 0
+}
+
 // Sets up the memory in a drawing, with different bytes in each segment.
 fn run_from(drawing: Str) -> Run {
   var run = Run { memory: Memory.new(drawing.size) }, fillers = List<Segment>()
@@ -408,6 +423,34 @@ test "every growth in every memory of seven bytes agrees with the model" {
         var run = run_from(drawing)
         run.perform(:resize(u8(choice), length))
       }
+    }
+  }
+}
+
+// Sets up a drawing, and then uses each of its segments once, in a random order.
+fn used_run_from(drawing: Str, window: Int, edit rng: random.Rng) -> Run {
+  var run = run_from(drawing), order = run.contents.keys()
+  rng.shuffle(edit order)
+  for segment in order { _ = run.read(segment, 0, 1) }
+  run.history += order
+  _ = run.set_window(window)
+  run
+}
+
+test "every arrival and growth in every memory of six bytes agrees with the model under a window" {
+  (window, length) = (each(1, 2, 3, 100), each(1..=6))
+  var rng = random.new(window)
+  for drawing in all_drawings(6) {
+    var arrival = used_run_from(drawing, window, edit rng)
+    count = arrival.contents.size
+    _ = arrival.create(length)
+    arrival.perform(:read(u8(count), 0, 1))
+
+    for choice in 0..count {
+      grower = arrival.pick(u8(choice))
+      if arrival.is_locked(grower) or arrival.contents[grower].size >= length { continue }
+      var growth = used_run_from(drawing, window, edit rng)
+      growth.perform(:resize(u8(choice), length))
     }
   }
 }

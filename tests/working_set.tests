@@ -1,6 +1,6 @@
 // The clock, the window and the working set, as a caller sees them.
 
-import segments { Memory, Segment, WorkingSet }
+import segments { Decision, Memory, Segment, WorkingSet }
 
 fn memory_with(capacity: Size, window: Int) -> Memory {
   var memory = Memory.new(capacity)
@@ -10,6 +10,10 @@ fn memory_with(capacity: Size, window: Int) -> Memory {
 
 fn touch(edit memory: Memory, touched: [Segment]) {
   for segment in touched { _ = memory.load(segment, 0) }
+}
+
+fn base_of(memory: Memory, segment: Segment) -> Int? {
+  memory.blocks().first_where(block => block.segment == segment)?.base
 }
 
 fn last_use(memory: Memory, segment: Segment) -> Int? { memory.descriptor(segment)?.last_use }
@@ -70,4 +74,133 @@ test "the largest window holds every segment that has been used, and no other" {
   memory.unlock(memory.lock(empty))
   expect memory.clock() == 1
   expect memory.working_set() == WorkingSet { members: [emptied], bytes: 0 }
+}
+
+test "a busy segment is spared" {
+  window = each(2, 0)
+  var memory = memory_with(10, window)
+  (a, b, c, d) = (memory.create(2), memory.create(4), memory.create(4), memory.create(2))
+  touch(edit memory, [a, b, c, a, d])
+
+  (victim, cost, base) = if window == 2 { (b, 4, 2) } else { (a, 2, 0) }
+  expect memory.last_decision == Decision {
+    segment: d,
+    method: :swap_out,
+    cost,
+    window,
+    slide_cost: none,
+    swap_cost: cost,
+    displaced: [victim],
+  }
+
+  expect base_of(memory, d) == base and base_of(memory, victim) is none
+  expect memory.clock() == 5 and memory.traffic.forced_swaps == 0
+  if window == 2 {
+    expect memory.working_set() == WorkingSet { members: [d, a], bytes: 4 }
+  } else {
+    expect memory.working_set() == WorkingSet { members: [], bytes: 0 }
+  }
+}
+
+test "a slide wins outright" {
+  var memory = memory_with(12, 2)
+  (x, a, b) = (memory.create(1), memory.create(2), memory.create(2))
+  (y, c, d) = (memory.create(1), memory.create(6), memory.create(2))
+  touch(edit memory, [x, a, b, y, c])
+  memory.delete(x)
+  memory.delete(y)
+  touch(edit memory, [a, b, d])
+
+  expect memory.last_decision == Decision {
+    segment: d,
+    method: :slide,
+    cost: 4,
+    window: 2,
+    slide_cost: 4,
+    swap_cost: 6,
+    displaced: [a, b],
+  }
+
+  expect [a, b, d, c].map(segment => base_of(memory, segment)) == [0, 2, 4, 6]
+}
+
+test "a forced swap" {
+  var memory = memory_with(10, 100)
+  (a, b, c, d) = (memory.create(5), memory.create(2), memory.create(3), memory.create(2))
+  touch(edit memory, [a, b, c, d])
+
+  expect memory.last_decision == Decision {
+    segment: d,
+    method: :swap_out,
+    cost: 5,
+    window: 2,
+    slide_cost: none,
+    swap_cost: 5,
+    displaced: [a],
+  }
+
+  expect base_of(memory, d) == 0 and memory.traffic.forced_swaps == 1 and memory.window == 100
+  expect memory.working_set() == WorkingSet { members: [d, c, b, a], bytes: 12 }
+}
+
+test "a forced swap of a group" {
+  var memory = memory_with(8, 100)
+  (a, b, c) = (memory.create(2), memory.create(2), memory.create(2))
+  (d, e) = (memory.create(2), memory.create(4))
+  touch(edit memory, [a, b, c, d, b, d, e])
+
+  expect memory.last_decision == Decision {
+    segment: e,
+    method: :swap_out,
+    cost: 4,
+    window: 1,
+    slide_cost: none,
+    swap_cost: 4,
+    displaced: [a, b],
+  }
+
+  expect base_of(memory, e) == 0 and memory.traffic.forced_swaps == 1
+}
+
+test "locks come first" {
+  var memory = memory_with(10, 100)
+  (a, b, c) = (memory.create(5), memory.create(2), memory.create(3))
+  (d, e) = (memory.create(2), memory.create(6))
+  _ = memory.lock(a)
+  touch(edit memory, [b, c, d])
+
+  expect memory.last_decision == Decision {
+    segment: d,
+    method: :swap_out,
+    cost: 2,
+    window: 1,
+    slide_cost: none,
+    swap_cost: 2,
+    displaced: [b],
+  }
+
+  expect base_of(memory, d) == 5
+  expect memory.load(e, 0) fails :no_room
+  expect memory.clock() == 4 and memory.traffic.forced_swaps == 1 and last_use(memory, e) is none
+}
+
+test "a growth moves away from a busy neighbor" {
+  var memory = memory_with(12, 2)
+  (a, b, c, d) = (memory.create(2), memory.create(1), memory.create(4), memory.create(5))
+  touch(edit memory, [a, b, c, d, b])
+  memory.resize(a, 3)
+
+  expect memory.last_decision == Decision {
+    segment: a,
+    method: :swap_out,
+    cost: 6,
+    window: 2,
+    slide_cost: none,
+    swap_cost: 6,
+    displaced: [c],
+  }
+
+  expect memory.traffic.slid == 2 and memory.traffic.swapped_out == 4
+  expect base_of(memory, a) == 3 and base_of(memory, b) == 2 and memory.clock() == 6
+  expect memory.working_set() == WorkingSet { members: [a, b], bytes: 4 }
 }
