@@ -1,5 +1,5 @@
-// A short lesson. It draws a small memory after each step, and then runs one workload in memories
-// of several sizes.
+// A short lesson. It draws a small memory after each step, runs one workload in memories of several
+// sizes, and then runs another under several windows.
 
 import random
 import segments { Fault, Memory, Segment }
@@ -40,6 +40,12 @@ fn cost(bytes: Int?) -> Text {
 }
 
 fn column(n: Int, width: Size) -> Text { n.with_commas().pad_start(width) }
+
+fn show_headings(headings: [Str]) {
+  Console.print(headings.map(heading => heading.pad_start(14)).join(""))
+}
+
+fn show_row(row: [Int]) { Console.print(row.map(n => column(n, 14)).join("")) }
 
 fn show_fault(caption: Str, access: fn() -> u8 fails Fault) {
   _ = access() catch fault {
@@ -109,15 +115,37 @@ fn workload(capacity: Size) {
   }
 
   traffic = memory.traffic
-  row = [capacity, traffic.slid, traffic.swapped_out, traffic.swapped_in, stranded / steps]
-  Console.print(row.map(n => column(n, 14)).join(""))
+  show_row([capacity, traffic.slid, traffic.swapped_out, traffic.swapped_in, stranded / steps])
+}
+
+// Nine touches in ten go to six small segments, which are also the cheapest to swap out.
+fn busy_workload(window: Int) {
+  var memory = Memory.new(48 * 1024), rng = random.new(1), busy_arrivals = 0
+  memory.set_window(window)
+  busy = List.filled_by(6, _ => memory.create(256 + rng.below(256)))
+  quiet = List.filled_by(40, _ => memory.create(1024 + rng.below(2048)))
+  for _ in 0..20_000 {
+    is_busy = rng.below(10) < 9
+    segment = if is_busy { busy[rng.below(busy.size)] } else { quiet[rng.below(quiet.size)] }
+    arrivals = memory.traffic.arrivals
+    _ = memory.load(segment, 0)
+    if is_busy { busy_arrivals += memory.traffic.arrivals - arrivals }
+  }
+
+  traffic = memory.traffic
+  show_row([window, traffic.arrivals, busy_arrivals, traffic.forced_swaps, traffic.bytes_moved()])
 }
 
 fn main() {
   tour()
 
   Console.print("\nThe same 20,000 steps on about 64 KiB of segments, in bytes:")
-  headings = ["memory", "slid", "swapped out", "swapped in", "mean stranded"]
-  Console.print(headings.map(heading => heading.pad_start(14)).join(""))
+  show_headings(["memory", "slid", "swapped out", "swapped in", "mean stranded"])
   for kibibytes in [32, 48, 64, 80, 96] { workload(kibibytes * 1024) }
+
+  Console.print(
+    "\nThe same 20,000 touches on 46 segments in 48 KiB, 90% of them on six small, busy ones:"
+  )
+  show_headings(["window", "arrivals", "of busy ones", "forced swaps", "bytes moved"])
+  for window in [0, 5, 20, 50, 200, 1000] { busy_workload(window) }
 }

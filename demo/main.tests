@@ -1,6 +1,6 @@
 import system { FakeLog, FakeStdout }
 
-test "the lesson shows a slide, a swap around a lock, a growth and both faults" {
+test "the lesson shows a slide, a swap around a lock, a growth, both faults and the windows" {
   var stdout = FakeStdout.new()
   code = with Console = edit stdout, Log = FakeLog.new() { main() }
   expect code == 0
@@ -20,4 +20,15 @@ test "the lesson shows a slide, a swap around a lock, a growth and both faults" 
     d was segment 3.0, and g is 3.1. Offset 0 of d: the segment has been deleted, or never existed
     """
   expect stdout.out.starts_with(tour_text)
+
+  windows_text = """
+            window      arrivals  of busy ones  forced swaps   bytes moved
+                 0        11,588        10,597             0    11,696,378
+                 5         1,299           188             0     3,745,998
+                20         1,061            10             0     3,504,638
+                50         1,032             6             0     3,629,781
+               200           900             6            43     4,292,637
+             1,000           837             6           620     6,628,668
+    """
+  expect stdout.out.ends_with("{windows_text}\n")
 }
