@@ -45,6 +45,35 @@ fn measure(capacity: Size) {
   Console.print("  bringing one into a full memory: {time_each(arrivals, start)}")
 }
 
+// Times the worst cases for a window. The memory is full of small segments that were used in a
+// random order, so the largest window forces a swap.
+fn measure_window(window: Int, length: Size) {
+  (count, rounds) = (100_000, 20)
+  var full = Memory.new(count * 16), rng = random.new(1)
+  var made = List.filled_by(count, _ => full.create(16))
+  for _ in 0..2 {
+    rng.shuffle(edit made)
+    for segment in made { full.store(segment, 0, 1) }
+  }
+
+  full.set_window(window)
+  var spent = 0s
+  for _ in 0..rounds {
+    var memory = copy full
+    segment = memory.create(length)
+    start = Clock.monotonic()
+    memory.store(segment, 0, 1)
+    spent += Clock.monotonic() - start
+  }
+
+  Console.print("  room for {length} bytes under window {window}: {(spent / rounds).micros()} µs")
+}
+
 fn main() {
   for capacity in [1 << 20, 16 << 20, 128 << 20] { measure(capacity) }
+
+  Console.print("100,000 segments of 16 bytes")
+  for window in [0, 1000, Int.max_value()] {
+    for length in [16, 1600, 800_000] { measure_window(window, length) }
+  }
 }

@@ -1,6 +1,7 @@
 // The clock, the window and the working set, as a caller sees them.
 
 import segments { Decision, Memory, Segment, WorkingSet }
+import tasks
 
 fn memory_with(capacity: Size, window: Int) -> Memory {
   var memory = Memory.new(capacity)
@@ -203,4 +204,21 @@ test "a growth moves away from a busy neighbor" {
   expect memory.traffic.slid == 2 and memory.traffic.swapped_out == 4
   expect base_of(memory, a) == 3 and base_of(memory, b) == 2 and memory.clock() == 6
   expect memory.working_set() == WorkingSet { members: [a, b], bytes: 4 }
+}
+
+// A search that tried each window in turn, or looked through each group afresh, would take billions
+// of steps in one of these orders of use.
+test "a forced swap among 100,000 segments is quick, however large the window" {
+  (count, need, is_rising) = (100_000, 50_000, each(true, false))
+  expect tasks.isolated(limits: tasks.Limits { cpu: :total(5s) }, () => {
+    var memory = memory_with(count, Int.max_value())
+    made = List.filled_by(count, _ => memory.create(1))
+    touch(edit memory, made)
+    if not is_rising { touch(edit memory, made.reversed()) }
+
+    large = memory.create(need)
+    touch(edit memory, [large])
+    expect memory.last_decision?.window == count - need
+    expect base_of(memory, large) == if is_rising { 0 } else { count - need }
+  }) succeeds
 }
