@@ -52,6 +52,9 @@ pub type Table {
   claim every j in 0..@vacant_slots.size {
     every i in 0..j { @vacant_slots[i] != @vacant_slots[j] }
   }
+  claim @clock >= 0 and every entry in @entries {
+    if entry.last_use is some(time) { 0 < time <= @clock }
+  }
   claim every method { @keeps_deleted(old self) }
   claim every method except [remove, set_length] { @keeps_lengths(old self) }
   claim every method except [remove_lock] { @keeps_locked(old self) }
@@ -73,12 +76,17 @@ pub spec fn Table.is_unlocked(self, segment: Segment) -> Bool { @find(segment)?.
 // Returns the number of uses since a segment's last, which is the largest window that leaves it out
 // of the working set. Every window leaves out one that's deleted, or has never been used.
 pub fn Table.age(self, segment: Segment) -> Int {
+  claim result >= 0
+    and every window: Int { @is_in_working_set(segment, window) == (result < window) }
+
   last_use = @find(segment)?.last_use else return Int.max_value()
   @clock - last_use
 }
 
 // A window of 0 has no members, so it needs no lookup.
 pub fn Table.is_member(self, segment: Segment, window: Int) -> Bool {
+  claim result == @is_in_working_set(segment, window)
+
   window > 0 and @age(segment) < window
 }
 
@@ -191,6 +199,10 @@ pub spec fn Table.keeps_deleted(self, earlier: Table) -> Bool {
 
 pub spec fn Table.keeps_others(self, earlier: Table, changed: Segment) -> Bool {
   every other: Segment { other == changed or @find(other) == earlier.find(other) }
+}
+
+pub spec fn Table.is_in_working_set(self, segment: Segment, window: Int) -> Bool {
+  @find(segment)?.last_use is some(time) and time > @clock - window
 }
 
 // The clock has gone up by 1, that's the segment's last use, and nothing else has changed.

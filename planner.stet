@@ -29,14 +29,24 @@ fn cheaper(preferred: Plan?, other: Plan?) -> Plan? {
 // Finds the ways to make room for an absent segment of `need` bytes. If `window` leaves none, it
 // goes by the largest window that does.
 pub fn weigh(layout: Layout, table: Table, window: Int, need: Size) -> Candidates {
-  require need > 0
+  require need > 0, window >= 0
   claim are_sound(layout, result, need)
-  claim if result.cheapest() is some(plan) { moves_only_what_is_in_the_way(layout, plan, need) }
+  claim if result.slide is some(plan) { lies_between_gaps(layout, plan) }
+  claim if result.swap_out is some(plan) {
+    spares(layout, table, result.window, :swap_out, plan.first, plan.end)
+  }
 
-  // Wherever the segment could go, at least as many bytes are in its way as the plan moves.
-  claim every base in 0..=layout.capacity - need {
-    if not layout.has_lock_in(base, need) {
-      result.cheapest() is some(plan) and plan.cost <= layout.bytes_in_the_way(base, need)
+  claim goes_by_widest_window(layout, table, window, result, need)
+  claim if result.cheapest() is some(plan) {
+    disturbs_no_more_than_it_may(layout, table, result.window, plan, need)
+  }
+
+  // Any stretch where room could be made has at least as many bytes in it as the plan moves.
+  claim every base: Size {
+    every span: Size {
+      if could_make_room(layout, table, result.window, base, span, need) {
+        result.cheapest() is some(plan) and plan.cost <= layout.bytes_in_the_way(base, span)
+      }
     }
   }
 
@@ -61,15 +71,36 @@ pub fn weigh(layout: Layout, table: Table, window: Int, need: Size) -> Candidate
     candidates.swap_out = cheapest_group(layout, table, narrower, :swap_out, need)
   }
 
-  prove every base in 0..=layout.capacity - need {
-    if not layout.has_lock_in(base, need) {
-      candidates.swap_out is some(plan) and plan.cost <= layout.bytes_in_the_way(base, need)
+  proof {
+    if layout.free() < need { a_slide_needs_free_bytes(layout, need) }
+    best_groups_beat_every_stretch(layout, table, candidates, need)
+    if candidates.window < window {
+      best_groups_beat_every_stretch(
+        layout,
+        table,
+        Candidates { window: candidates.window + 1 },
+        need,
+      )
     }
-  } by {
-    a_group_is_in_the_way(layout, base, need)
+
+    if candidates.cheapest() is none {
+      best_groups_beat_every_stretch(layout, table, Candidates { window: 0 }, need)
+      prove every base in 0..=layout.capacity - need { layout.has_lock_in(base, need) } by {
+        prove not could_make_room(layout, table, 0, base, need, need)
+      }
+    }
+
+    if candidates.slide is some(plan) {
+      best_slide_lies_between_gaps(layout, table, window, plan, need)
+    }
+
+    if candidates.cheapest() is some(plan)
+        and (plan.method is :swap_out or candidates.window == 0) {
+      group_has_all_in_the_way(layout, plan, need)
+      prove could_make_room(layout, table, candidates.window, plan.base, need, need)
+    }
   }
 
-  proof if candidates.cheapest() is some(plan) { group_has_all_in_the_way(layout, plan, need) }
   candidates
 }
 
@@ -82,18 +113,21 @@ pub fn weigh_growth(
   grower: Block,
   need: Size,
 ) -> Candidates {
-  require 0 < grower.length < need
+  require 0 < grower.length < need, window >= 0
   spec has_left = layout.is_free(grower.base, grower.length)
+  claim goes_by_widest_window(layout, table, window, result, need)
   claim if has_left and result.cheapest() is some(plan) {
     clears_room_around(layout, plan, grower, need)
-      and moves_only_what_is_in_the_way(layout, plan, need)
-      and plan.cost == cost_to_grow(layout, grower, plan.base, need)
+      and disturbs_no_more_than_it_may(layout, table, result.window, plan, need)
+      and plan.cost == bytes_in(layout, plan.first, plan.end) + cost_to_move(grower, plan.base)
   }
 
   claim if has_left {
-    every base in 0..=layout.capacity - need {
-      if not layout.has_lock_in(base, need) {
-        result.cheapest() is some(plan) and plan.cost <= cost_to_grow(layout, grower, base, need)
+    every base: Size {
+      every span: Size {
+        if could_make_room(layout, table, result.window, base, span, need) {
+          result.cheapest() is some(plan) and plan.cost <= cost_to_grow(layout, grower, base, span)
+        }
       }
     }
   }
@@ -120,18 +154,29 @@ pub fn weigh_growth(
     ),
   }
 
-  prove if has_left
-      and grower.base + need <= layout.capacity
-      and not layout.has_lock_in(grower.base, need) {
-    candidates.swap_out is some(plan) and plan.cost <= layout.bytes_in_the_way(grower.base, need)
+  prove every span: Size {
+    if has_left and could_make_room(layout, table, elsewhere.window, grower.base, span, need) {
+      candidates.cheapest() is some(plan)
+        and plan.cost <= layout.bytes_in_the_way(grower.base, span)
+    }
   } by {
-    a_group_is_in_the_way(layout, grower.base, need)
+    a_group_could_make_room(layout, table, elsewhere.window, grower.base, span, need)
+    prove first_above(layout, grower.base) == gap
   }
 
   proof if has_left and candidates.cheapest() is some(plan) {
     prove clears_room_around(layout, plan, grower, need)
+    if plan.base == grower.base {
+      staying_put_moves_the_group_above(layout, plan, grower, need)
+    }
+
+    prove plan.cost == bytes_in(layout, plan.first, plan.end) + cost_to_move(grower, plan.base)
     group_has_all_in_the_way(layout, plan, need)
-    prove plan.cost <= cost_to_grow(layout, grower, plan.base, need)
+    prove spares(layout, table, elsewhere.window, plan.method, plan.first, plan.end)
+    if plan.method is not :slide or elsewhere.window == 0 {
+      prove could_make_room(layout, table, elsewhere.window, plan.base, need, need)
+      prove plan.cost <= cost_to_grow(layout, grower, plan.base, need)
+    }
   }
 
   candidates
@@ -172,18 +217,22 @@ fn group_above(
 ) -> Plan? {
   proved require method is not :fit
   spec gap = layout.position_of(grower.base)
+  proved require grower.base + need > ceiling_of(layout, gap)
   claim if layout.is_free(grower.base, grower.length)
       and grower.length > 0
       and result is some(plan) {
     clears_room_around(layout, plan, grower, need)
+      and plan.method == method
+      and spares(layout, table, window, method, plan.first, plan.end)
+      and moves_whole_group(layout, plan)
       and plan.base == grower.base
       and plan.cost == bytes_in(layout, plan.first, plan.end)
   }
 
   claim every end in gap + 1..=layout.blocks.size {
-    if method is :swap_out
-        and has_no_lock(layout, gap, end)
-        and grower.base + need <= ceiling_of(layout, end) {
+    if has_no_lock(layout, gap, end)
+        and spares(layout, table, window, method, gap, end)
+        and grower.base + need <= room_end(layout, method, gap, end) {
       result is some(plan) and plan.cost <= bytes_in(layout, gap, end)
     }
   }
@@ -192,8 +241,9 @@ fn group_above(
   var cost = 0
   for last in first..layout.blocks.size {
     invariant cost == bytes_in(layout, first, last) and has_no_lock(layout, first, last)
-    invariant if method is :swap_out {
-      every end in first + 1..=last { grower.base + need > ceiling_of(layout, end) }
+    invariant spares(layout, table, window, method, first, last)
+    invariant every end in first..=last {
+      grower.base + need > room_end(layout, method, first, end)
     }
 
     block = layout.blocks[last]
@@ -220,14 +270,15 @@ inline fn cheapest_group(
 ) -> Plan? {
   proved require method is not :fit
   claim if result is some(plan) { plan.method == method and is_sound(layout, plan, need) }
-  claim beats_groups_below(result, layout, method, need, layout.blocks.size)
+  claim if result is some(plan) { spares(layout, table, window, method, plan.first, plan.end) }
+  claim beats_groups_below(result, layout, table, window, method, need, layout.blocks.size)
 
   var best: Plan? = none, first = 0, floor = 0, cost = 0
   for last, block in layout.blocks {
     invariant 0 <= first <= last
       and floor == floor_of(layout, first)
       and cost == bytes_in(layout, first, last)
-    invariant beats_groups_across(best, layout, first, last)
+    invariant beats_groups_across(best, layout, table, window, method, first, last)
 
     if not may_move(table, window, method, block) {
       (first, floor, cost) = (last + 1, block.end(), 0)
@@ -242,7 +293,12 @@ inline fn cheapest_group(
         and cost == bytes_in(layout, first, last + 1)
       invariant has_no_lock(layout, first, last + 1)
       invariant if best is some(plan) { plan.method == method and is_sound(layout, plan, need) }
-      invariant beats_groups_below(best, layout, method, need, last)
+      invariant spares(layout, table, window, method, first, last + 1)
+      invariant if best is some(plan) {
+        spares(layout, table, window, method, plan.first, plan.end)
+      }
+
+      invariant beats_groups_below(best, layout, table, window, method, need, last)
 
       base = floor + bytes_that_stay(method, cost)
       if ceiling - base < need { break }
@@ -272,24 +328,61 @@ fn may_move(table: Table, window: Int, method: Method, block: Block) -> Bool {
 // A group can go under any window up to the age of its youngest block. This sweeps once, as
 // `cheapest_group` does, so its time doesn't depend on the window or the clock.
 fn widest_window(layout: Layout, table: Table, need: Size) -> Int? {
+  claim if result is some(window) {
+    window >= 0 and has_swap_below(layout, table, window, need, layout.blocks.size)
+  }
+
+  claim every window: Int {
+    if window > (result else -1) {
+      not has_swap_below(layout, table, window, need, layout.blocks.size)
+    }
+  }
+
   ages = layout.blocks.map(block => age_of(table, block))
 
   // `youngest` has the position of the group's youngest block, then of the youngest above that one,
   // and so on.
   var widest = -1, first = 0, youngest = Deque<Size>()
+  spec var found = (0, 0)
   for last, age in ages {
-    while youngest.last() is some(at) and ages[at] >= age { youngest.pop_back() }
+    invariant 0 <= first <= last and (first == 0 or ages[first - 1] <= widest) and widest >= -1
+    invariant lists_youngest(youngest, ages, first, last)
+      and start_of(youngest, first, youngest.size) == last
+    invariant widest < 0 or is_as_old_as(layout, ages, found.0, found.1, need, widest)
+    invariant has_no_older_group(layout, ages, last, need, widest)
+
+    while youngest.last() is some(at) and ages[at] >= age {
+      invariant lists_youngest(youngest, ages, first, last)
+      invariant every i in start_of(youngest, first, youngest.size)..last { ages[i] >= age }
+
+      youngest.pop_back()
+    }
+
+    prove if youngest.last() is some(top) {
+      every k in 0..youngest.size { ages[youngest[k]] <= ages[top] }
+    }
+
     youngest.push_back(last)
 
     // Only a group without its youngest block could do better, so it sheds all up to that one.
     ceiling = layout.gap_end(last + 1)
     while youngest.first() is some(at) and ceiling - layout.gap_start(first) >= need {
+      invariant 0 <= first <= last + 1
+        and (first == 0 or ages[first - 1] <= widest)
+        and widest >= -1
+      invariant lists_youngest(youngest, ages, first, last + 1)
+        and start_of(youngest, first, youngest.size) == last + 1
+      invariant widest < 0 or is_as_old_as(layout, ages, found.0, found.1, need, widest)
+      invariant has_no_older_group(layout, ages, last, need, widest)
+
+      spec found = if ages[at] > widest { (first, last + 1) } else { found }
       widest = max(widest, ages[at])
       first = at + 1
       youngest.pop_front()
     }
   }
 
+  prove widest < 0 or is_candidate(layout, table, widest, :swap_out, found.0, found.1, need)
   if widest >= 0 { widest } else { none }
 }
 
@@ -342,6 +435,110 @@ spec fn makes_room(layout: Layout, method: Method, first: Int, end: Int, need: I
     and room_start(layout, method, first, end) + need <= ceiling_of(layout, end)
 }
 
+// The end of what's free once a group has been slid up or swapped out.
+spec fn room_end(layout: Layout, method: Method, first: Int, end: Int) -> Int {
+  ceiling_of(layout, end) - if method is :swap_out { 0 } else { bytes_in(layout, first, end) }
+}
+
+// Moving this group swaps out no member of the working set.
+pub spec fn spares(
+  layout: Layout,
+  table: Table,
+  window: Int,
+  method: Method,
+  first: Int,
+  end: Int,
+) -> Bool {
+  method is not :swap_out or every i in 0..layout.blocks.size {
+    if first <= i < end {
+      not table.is_in_working_set(layout.blocks[i].segment, window)
+    }
+  }
+}
+
+spec fn is_candidate(
+  layout: Layout,
+  table: Table,
+  window: Int,
+  method: Method,
+  first: Int,
+  end: Int,
+  need: Int,
+) -> Bool {
+  makes_room(layout, method, first, end, need) and spares(layout, table, window, method, first, end)
+}
+
+// Some group that ends at or before `limit` could be swapped out under this window.
+spec fn has_swap_below(layout: Layout, table: Table, window: Int, need: Int, limit: Int) -> Bool {
+  any end in 1..=limit {
+    any first in 0..end {
+      is_candidate(layout, table, window, :swap_out, first, end, need)
+    }
+  }
+}
+
+// The `span` bytes at `base` have no lock, and would have `need` bytes free if the blocks there
+// slid together, or if they were swapped out and none is a member of the working set.
+pub spec fn could_make_room(
+  layout: Layout,
+  table: Table,
+  window: Int,
+  base: Int,
+  span: Int,
+  need: Int,
+) -> Bool {
+  need <= span
+    and 0 <= base <= layout.capacity - span
+    and not layout.has_lock_in(base, span)
+    and (span - layout.bytes_in_the_way(base, span) >= need or every block in layout.blocks {
+      not (block.overlaps(base, span) and table.is_in_working_set(block.segment, window))
+    })
+}
+
+// There's a plan unless locks rule them all out, and no larger window up to `window` leaves one.
+spec fn goes_by_widest_window(
+  layout: Layout,
+  table: Table,
+  window: Int,
+  candidates: Candidates,
+  need: Int,
+) -> Bool {
+  0 <= candidates.window <= window
+    and (if candidates.cheapest() is none {
+      every base in 0..=layout.capacity - need { layout.has_lock_in(base, need) }
+    })
+    and if candidates.window < window {
+      every base: Size {
+        every span: Size {
+          not could_make_room(layout, table, candidates.window + 1, base, span, need)
+        }
+      }
+    }
+}
+
+// A plan spares the working set. Only a slide under a window moves blocks that aren't in the way.
+spec fn disturbs_no_more_than_it_may(
+  layout: Layout,
+  table: Table,
+  window: Int,
+  plan: Plan,
+  need: Int,
+) -> Bool {
+  spares(layout, table, window, plan.method, plan.first, plan.end)
+    and moves_whole_group(layout, plan)
+    and if plan.method is not :slide or window == 0 {
+      moves_only_what_is_in_the_way(layout, plan, need)
+    }
+}
+
+// The outermost blocks of a slide aren't packed already, so all of them will move.
+pub spec fn moves_whole_group(layout: Layout, plan: Plan) -> Bool {
+  if plan.method is :slide {
+    (plan.first == plan.split or floor_of(layout, plan.first) < ceiling_of(layout, plan.first))
+      and (plan.split == plan.end or floor_of(layout, plan.end) < ceiling_of(layout, plan.end))
+  }
+}
+
 // The plan's group has no lock, and once it has moved, `need` bytes are free at the plan's base.
 // For a fit, they're free already.
 pub spec fn clears_room(layout: Layout, plan: Plan, need: Int) -> Bool {
@@ -364,7 +561,11 @@ spec fn parts_at(layout: Layout, plan: Plan, grower: Block) -> Bool {
 }
 
 pub spec fn cost_to_grow(layout: Layout, grower: Block, base: Int, need: Int) -> Int {
-  layout.bytes_in_the_way(base, need) + if base == grower.base { 0 } else { grower.length }
+  layout.bytes_in_the_way(base, need) + cost_to_move(grower, base)
+}
+
+pub spec fn cost_to_move(block: Block, base: Int) -> Int {
+  if base == block.base { 0 } else { block.length }
 }
 
 // Each block in the group has a byte where the segment will go, and no other block does.
@@ -385,23 +586,34 @@ spec fn is_sound(layout: Layout, plan: Plan, need: Int) -> Bool {
     and plan.cost == bytes_in(layout, plan.first, plan.end)
 }
 
-spec fn are_sound(layout: Layout, candidates: Candidates, need: Int) -> Bool {
-  (if candidates.fit is some(plan) { is_sound(layout, plan, need) })
-    and (if candidates.slide is some(plan) { is_sound(layout, plan, need) })
-    and (if candidates.swap_out is some(plan) { is_sound(layout, plan, need) })
+spec fn lies_between_gaps(layout: Layout, plan: Plan) -> Bool {
+  floor_of(layout, plan.first) < ceiling_of(layout, plan.first)
+    and floor_of(layout, plan.end) < ceiling_of(layout, plan.end)
 }
 
-// No group that makes room, and ends at or before `limit`, is cheaper than `best`.
+spec fn are_sound(layout: Layout, candidates: Candidates, need: Int) -> Bool {
+  (if candidates.fit is some(plan) { plan.method is :fit and is_sound(layout, plan, need) })
+    and (if candidates.slide is some(plan) {
+      plan.method is :slide and is_sound(layout, plan, need)
+    })
+    and (if candidates.swap_out is some(plan) {
+      plan.method is :swap_out and is_sound(layout, plan, need)
+    })
+}
+
+// No group that's a candidate, and ends at or before `limit`, is cheaper than `best`.
 spec fn beats_groups_below(
   best: Plan?,
   layout: Layout,
+  table: Table,
+  window: Int,
   method: Method,
   need: Int,
   limit: Int,
 ) -> Bool {
   every end in 1..=limit {
     every first in 0..end {
-      if makes_room(layout, method, first, end, need) {
+      if is_candidate(layout, table, window, method, first, end, need) {
         best is some(plan) and plan.cost <= bytes_in(layout, first, end)
       }
     }
@@ -409,9 +621,17 @@ spec fn beats_groups_below(
 }
 
 // No group that starts before `first`, and ends at `end`, is cheaper than `best`.
-spec fn beats_groups_across(best: Plan?, layout: Layout, first: Int, end: Int) -> Bool {
+spec fn beats_groups_across(
+  best: Plan?,
+  layout: Layout,
+  table: Table,
+  window: Int,
+  method: Method,
+  first: Int,
+  end: Int,
+) -> Bool {
   every earlier in 0..first {
-    if has_no_lock(layout, earlier, end) {
+    if has_no_lock(layout, earlier, end) and spares(layout, table, window, method, earlier, end) {
       best is some(plan) and plan.cost <= bytes_in(layout, earlier, end)
     }
   }

@@ -681,7 +681,6 @@ fn Memory.make_room(edit self, plan: Plan, _need: Size) {
     :slide => {
       proof planner.bytes_in_is_a_sum(@layout, plan.first, plan.split)
       proof planner.bytes_in_is_a_sum(@layout, plan.split, plan.end)
-      proof planner.group_has_to_slide(@layout, plan, _need)
       @slide_down(plan.first, plan.split)
       @slide_up(plan.split, plan.end)
     }

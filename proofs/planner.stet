@@ -81,12 +81,138 @@ pub proof fn bytes_in_is_a_sum(layout: Layout, first: Int, end: Int) {
   if first < end { bytes_in_is_a_sum(layout, first, end - 1) }
 }
 
-// The outermost blocks of a slide are in the way, so they aren't packed already, and all will move.
-pub proof fn group_has_to_slide(layout: Layout, plan: Plan, need: Size) {
-  require plan.method is :slide, clears_room(layout, plan, need)
-  require moves_only_what_is_in_the_way(layout, plan, need)
-  claim plan.first == plan.split or floor_of(layout, plan.first) < ceiling_of(layout, plan.first)
-  claim plan.split == plan.end or floor_of(layout, plan.end) < ceiling_of(layout, plan.end)
+// The same for a stretch where room could be made, which may take a slide.
+proof fn a_group_could_make_room(
+  layout: Layout,
+  table: Table,
+  window: Int,
+  base: Size,
+  span: Size,
+  need: Size,
+) {
+  require need > 0, could_make_room(layout, table, window, base, span, need)
+
+  spec first = first_above(layout, base)
+  spec end = layout.position_of(base + span)
+  claim first <= end and bytes_in(layout, first, end) == layout.bytes_in_the_way(base, span)
+  claim floor_of(layout, first) <= base and has_no_lock(layout, first, end)
+  claim base + need <= room_end(layout, :slide, first, end)
+    or (base + need <= room_end(layout, :swap_out, first, end)
+      and spares(layout, table, window, :swap_out, first, end))
+
+  a_group_is_in_the_way(layout, base, span)
+}
+
+proof fn a_slide_needs_free_bytes(layout: Layout, need: Size) {
+  require layout.free() < need
+  claim every end in 1..=layout.blocks.size {
+    every first in 0..end { not makes_room(layout, :slide, first, end, need) }
+  } by {
+    bytes_in_is_a_sum(layout, 0, layout.blocks.size)
+    shedding_leaves_less_room(layout, 0)
+    blocks_above_fit(layout, end)
+  }
+}
+
+proof fn blocks_above_fit(layout: Layout, end: Int) {
+  require 0 <= end <= layout.blocks.size
+  decreases layout.blocks.size - end
+  claim ceiling_of(layout, end) + bytes_in(layout, end, layout.blocks.size) <= layout.capacity
+
+  if end < layout.blocks.size { blocks_above_fit(layout, end + 1) }
+}
+
+spec fn has_no_fit(layout: Layout, need: Int) -> Bool {
+  every gap in 0..=layout.blocks.size { ceiling_of(layout, gap) - floor_of(layout, gap) < need }
+}
+
+// No gap fits, and no group beats the candidate of its own method.
+spec fn are_best_groups(layout: Layout, table: Table, candidates: Candidates, need: Int) -> Bool {
+  has_no_fit(layout, need)
+    and beats_groups_below(
+      candidates.slide, layout, table, candidates.window, :slide, need, layout.blocks.size,
+    )
+    and beats_groups_below(
+      candidates.swap_out, layout, table, candidates.window, :swap_out, need, layout.blocks.size,
+    )
+}
+
+proof fn best_groups_beat_every_stretch(
+  layout: Layout,
+  table: Table,
+  candidates: Candidates,
+  need: Size,
+) {
+  require need > 0, are_best_groups(layout, table, candidates, need)
+  claim every base: Size {
+    every span: Size {
+      if could_make_room(layout, table, candidates.window, base, span, need) {
+        candidates.cheapest() is some(plan) and plan.cost <= layout.bytes_in_the_way(base, span)
+      }
+    }
+  } by {
+    a_group_could_make_room(layout, table, candidates.window, base, span, need)
+  }
+}
+
+// A block at either end of a slide that had no gap beyond it could be left out.
+proof fn best_slide_lies_between_gaps(
+  layout: Layout,
+  table: Table,
+  window: Int,
+  plan: Plan,
+  need: Size,
+) {
+  require plan.method is :slide, is_sound(layout, plan, need), has_no_fit(layout, need)
+  require beats_groups_below(plan, layout, table, window, :slide, need, layout.blocks.size)
+  claim lies_between_gaps(layout, plan)
+
+  prove not is_candidate(layout, table, window, :slide, plan.first + 1, plan.end, need)
+  prove not is_candidate(layout, table, window, :slide, plan.first, plan.end - 1, need)
+}
+
+// A plan to move that ends up where it started is also a plan to stay, which costs less.
+proof fn staying_put_moves_the_group_above(layout: Layout, plan: Plan, grower: Block, need: Size) {
+  require grower.length > 0, layout.is_free(grower.base, grower.length)
+  require clears_room_around(layout, plan, grower, need), moves_whole_group(layout, plan)
+  claim if grower.base == room_start(layout, plan.method, plan.first, plan.split) {
+    plan.first == layout.position_of(grower.base)
+  }
 
   shedding_leaves_less_room(layout, plan.first + 1)
+}
+
+// The rest describe the sweep in `widest_window`.
+
+// The first of the blocks that entry number `k` is the youngest of.
+spec fn start_of(youngest: Deque<Size>, first: Int, k: Int) -> Int {
+  if youngest.get(k - 1) is some(previous) { previous + 1 } else { first }
+}
+
+spec fn lists_youngest(youngest: Deque<Size>, ages: [Int], first: Int, end: Int) -> Bool {
+  every k in 0..youngest.size {
+    0 <= start_of(youngest, first, k) <= youngest[k] < end <= ages.size
+      and (every later in k + 1..youngest.size { youngest[k] < youngest[later] })
+      and every i in start_of(youngest, first, k)..end { ages[youngest[k]] <= ages[i] }
+  }
+}
+
+// The group spans `need` bytes, and none of its blocks is younger than `age`.
+spec fn is_as_old_as(
+  layout: Layout,
+  ages: [Int],
+  first: Int,
+  end: Int,
+  need: Int,
+  age: Int,
+) -> Bool {
+  0 <= first < end <= ages.size
+    and floor_of(layout, first) + need <= ceiling_of(layout, end)
+    and every i in first..end { ages[i] >= age }
+}
+
+spec fn has_no_older_group(layout: Layout, ages: [Int], limit: Int, need: Int, age: Int) -> Bool {
+  every end in 1..=limit {
+    every first in 0..end { not is_as_old_as(layout, ages, first, end, need, age + 1) }
+  }
 }
