@@ -496,7 +496,7 @@ pub spec fn could_make_room(
 }
 
 // There's a plan unless locks rule them all out, and no larger window up to `window` leaves one.
-spec fn goes_by_widest_window(
+pub spec fn goes_by_widest_window(
   layout: Layout,
   table: Table,
   window: Int,
@@ -517,7 +517,7 @@ spec fn goes_by_widest_window(
 }
 
 // A plan spares the working set. Only a slide under a window moves blocks that aren't in the way.
-spec fn disturbs_no_more_than_it_may(
+pub spec fn disturbs_no_more_than_it_may(
   layout: Layout,
   table: Table,
   window: Int,

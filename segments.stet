@@ -223,7 +223,9 @@ pub fn Memory.resize(edit self, segment: Segment, length: Int) fails Fault {
     @table.set_length(segment, length)
   } else if length > descriptor.length {
     @grow(@layout.position_of(descriptor.base), length)
+    spec grown = self
     @table.record_use(segment)
+    proof a_use_moves_nothing(self, grown, old self, segment)
   } else {
     @shrink(@layout.position_of(descriptor.base), length)
   }
@@ -432,8 +434,10 @@ pub fn Memory.lock(edit self, segment: Segment) -> Transfer fails Fault {
 
   descriptor = @descriptor(segment) else fail :no_such_segment
   base = @translate(segment, 0, descriptor.length)
+  spec arrived = self
   @table.add_lock(segment)
   show_lock(edit @layout, @table, segment)
+  proof a_use_moves_nothing(self, arrived, old self, segment)
   Transfer { segment, base, length: descriptor.length }
 }
 
@@ -501,6 +505,7 @@ fn show_lock(edit map: Layout, table: Table, segment: Segment) {
 // absent, records the use, and returns their physical address.
 inline fn Memory.translate(edit self, segment: Segment, offset: Int, count: Int) -> Int
     fails Fault {
+  claim @has_no_arrival_but(old self, segment)
   claim @has_made_room_for_arrivals(old self)
   claim if fails and @is_inside(segment, offset, count) {
     fails :no_room and count > 0 and @is_shut_out(segment)
@@ -519,20 +524,57 @@ inline fn Memory.translate(edit self, segment: Segment, offset: Int, count: Int)
   // An access of no bytes touches nothing. So an empty segment is never brought in.
   if count == 0 { return 0 }
   base = @bring_in(segment, descriptor.length)
+  spec arrived = self
   @table.record_use(segment)
+  proof a_use_moves_nothing(self, arrived, old self, segment)
   base + offset
+}
+
+// These spell out what `has_made_room` means for a caller. It's claimed of each arrival, and of
+// each growth of a present segment.
+
+pub proof fn working_set_is_spared_if_it_can_be(
+  now: Memory,
+  earlier: Memory,
+  segment: Segment,
+  base: Size,
+  span: Size,
+) {
+  require now.has_made_room(earlier, segment)
+  require now.descriptor(segment) is some(found)
+    and earlier.could_make_room(segment, earlier.window, base, span, found.length)
+  claim now.keeps_working_set(earlier, earlier.window)
+  claim now.traffic.forced_swaps == earlier.traffic.forced_swaps
+  claim now.traffic.displaced_since(earlier.traffic) <= earlier.cost_at(segment, base, span)
+}
+
+pub proof fn window_of_0_moves_the_least_possible(now: Memory, earlier: Memory, block: Block) {
+  require earlier.window == 0, now.has_made_room(earlier, block.segment)
+  require block_of(now.table, block.segment) == block
+
+  spec moved = earlier.cost_at(block.segment, block.base, block.length)
+  claim now.keeps_blocks_outside(earlier.layout, block.segment, block.base, block.length)
+  claim now.traffic.displaced_since(earlier.traffic) == moved and now.last_decision?.cost == moved
+  claim every base in 0..=earlier.core.size - block.length {
+    earlier.layout.has_lock_in(base, block.length)
+      or moved <= earlier.cost_at(block.segment, base, block.length)
+  } by {
+    prove earlier.layout.has_lock_in(base, block.length)
+      or earlier.could_make_room(block.segment, 0, base, block.length, block.length)
+  }
 }
 
 // Makes an absent segment present, and returns its base.
 fn Memory.bring_in(edit self, segment: Segment, length: Size) -> Size fails Fault {
   proved require @is_waiting(segment, length)
   claim if fails { fails :no_room and @is_shut_out(segment) }
+  claim @has_no_arrival_but(old self, segment)
   claim @has_made_room_for_arrivals(old self)
   claim if succeeds {
     block_of(@table, segment) == Block { segment, base: result, length }
   }
 
-  proof cost_of_arriving(self, segment, length)
+  proof cost_of_arriving(self, segment)
   candidates = planner.weigh(@layout, @table, @window, length)
   plan = candidates.cheapest() else fail :no_room
   made = decision(@layout, segment, plan, candidates)
@@ -546,6 +588,7 @@ fn Memory.bring_in(edit self, segment: Segment, length: Size) -> Size fails Faul
   @traffic.arrivals += 1
   @traffic.swapped_in += image.size
   @report(made)
+  proof the_plan_made_room(self, old self, old @layout, candidates, plan, segment, length)
   block.base
 }
 
@@ -561,7 +604,8 @@ fn Memory.grow(edit self, at: Size, length: Size) fails Fault {
 
   block = @layout.blocks[at]
   @layout.remove(at)
-  proof cost_of_growing(old self, @layout, at, length)
+  proof cost_of_growing(old self, @layout, at)
+  spec others = @layout
   candidates = planner.weigh_growth(@layout, @table, @window, block, length)
   plan = candidates.cheapest() else {
     @layout.replace(at, at, [block])
@@ -577,6 +621,10 @@ fn Memory.grow(edit self, at: Size, length: Size) fails Fault {
   made = decision(@layout, block.segment, plan, candidates)
   @resettle(block, length, plan)
   @report(made)
+  proof {
+    displaced_by_growing(@table, old self, others, at)
+    the_plan_made_room(self, old self, others, candidates, plan, segment, length)
+  }
 }
 
 // Carries out the plan for a growing segment, whose bytes are still in the block that it had.
@@ -585,10 +633,10 @@ fn Memory.resettle(edit self, block: Block, length: Size, plan: Plan) {
   proved require @layout.is_free(block.base, block.length) and not block.is_locked
   proved require 0 < block.length < length
   proved require planner.clears_room_around(@layout, plan, block, length)
-  proved require planner.moves_only_what_is_in_the_way(@layout, plan, length)
+  proved require planner.moves_whole_group(@layout, plan)
   claim @traffic.displaced_since(old @traffic)
-    == planner.cost_to_grow(old @layout, block, plan.base, length)
-  claim @keeps_blocks_outside(old @layout, block.segment, plan.base, length)
+    == planner.bytes_in(old @layout, plan.first, plan.end) + planner.cost_to_move(block, plan.base)
+  claim has_carried_out(@table, old @layout, plan)
   claim @has_no_arrival_but(old self, block.segment)
   claim block_of(@table, block.segment) is some(now) and now.base == plan.base
   claim @has_settled(old self, block.segment, length, block.base, block.length)
@@ -623,6 +671,9 @@ fn Memory.shrink(edit self, at: Size, length: Size) {
 
 // Describes a plan, given the layout from before it's carried out.
 fn decision(map: Layout, segment: Segment, plan: Plan, candidates: Candidates) -> Decision {
+  claim result.segment == segment and result.window == candidates.window
+  claim result.method == plan.method and result.cost == plan.cost
+
   Decision {
     segment,
     method: plan.method,
@@ -635,6 +686,8 @@ fn decision(map: Layout, segment: Segment, plan: Plan, candidates: Candidates) -
 }
 
 fn Memory.report(edit self, take made: Decision) {
+  claim identical(@last_decision, some(old made))
+
   if made.window < @window { @traffic.forced_swaps += 1 }
   @last_decision = made
 }
@@ -657,12 +710,10 @@ fn Memory.settle(edit self, block: Block, filled: Size) {
 // Moves the plan's group away. Only the claims use `_need`, the length that the plan was made for.
 fn Memory.make_room(edit self, plan: Plan, _need: Size) {
   proved require planner.clears_room(@layout, plan, _need)
-  proved require planner.moves_only_what_is_in_the_way(@layout, plan, _need)
-  claim @traffic.displaced_since(old @traffic) == (old @layout).bytes_in_the_way(plan.base, _need)
-  claim every block in (old @layout).blocks {
-    block.overlaps(plan.base, _need) or block_of(@table, block.segment) == block
-  }
-
+  proved require planner.moves_whole_group(@layout, plan)
+  claim @traffic.displaced_since(old @traffic)
+    == planner.bytes_in(old @layout, plan.first, plan.end)
+  claim has_carried_out(@table, old @layout, plan)
   claim @keeps_images(old self)
 
   // A growing segment's bytes are safe meanwhile, since they lie in neither of these stretches.
@@ -693,6 +744,7 @@ fn Memory.slide_down(edit self, first: Size, end: Size) {
   proved require @can_move(first, end)
   claim if first == end or floor_of(old @layout, first) < ceiling_of(old @layout, first) {
     @traffic.displaced_since(old @traffic) == bytes_of((old @layout).blocks[first..end])
+      and every i in first..end { @layout.blocks[i].base < (old @layout).blocks[i].base }
   }
 
   claim differs_only_in(@core, old @core, floor_of(old @layout, first), floor_of(old @layout, end))
@@ -709,8 +761,10 @@ fn Memory.slide_down(edit self, first: Size, end: Size) {
     invariant if floor_of(@layout, first) < ceiling_of(@layout, first) {
       floor < ceiling_of(@layout, first + i)
         and @traffic.displaced_since(old @traffic) == floor - floor_of(@layout, first)
+        and every done in 0..i { group[done].base < @layout.blocks[first + done].base }
     }
 
+    invariant every done in 0..i { group[done].segment == @layout.blocks[first + done].segment }
     invariant floor <= floor_of(@layout, first + i)
     invariant floor == if i == 0 { floor_of(@layout, first) } else { group[i - 1].end() }
     invariant are_in_order(blocks, 0, @core.size)
@@ -731,6 +785,7 @@ fn Memory.slide_up(edit self, first: Size, end: Size) {
   proved require @can_move(first, end)
   claim if first == end or floor_of(old @layout, end) < ceiling_of(old @layout, end) {
     @traffic.displaced_since(old @traffic) == bytes_of((old @layout).blocks[first..end])
+      and every i in first..end { @layout.blocks[i].base > (old @layout).blocks[i].base }
   }
 
   claim differs_only_in(
@@ -752,6 +807,11 @@ fn Memory.slide_up(edit self, first: Size, end: Size) {
     invariant if floor_of(@layout, end) < ceiling_of(@layout, end) {
       ceiling > floor_of(@layout, first + i)
         and @traffic.displaced_since(old @traffic) == ceiling_of(@layout, end) - ceiling
+        and every done in i..group.size { group[done].base > @layout.blocks[first + done].base }
+    }
+
+    invariant every done in i..group.size {
+      group[done].segment == @layout.blocks[first + done].segment
     }
 
     invariant ceiling >= ceiling_of(@layout, first + i)

@@ -122,7 +122,10 @@ spec fn Memory.can_move(self, first: Size, end: Size) -> Bool {
 spec fn Memory.has_only_slid(self, earlier: Memory, first: Size, end: Size) -> Bool {
   has_only_moved_unlocked(@table, earlier.table)
     and @layout.blocks.size == earlier.layout.blocks.size
-    and every i, block in @layout.blocks { first <= i < end or block == earlier.layout.blocks[i] }
+    and every i, block in @layout.blocks {
+      was = earlier.layout.blocks[i]
+      if first <= i < end { block.segment == was.segment } else { block == was }
+    }
 }
 
 spec fn are_images_of_absent_segments(table: Table, images: Map<Segment, List<u8>>) -> Bool {
@@ -258,18 +261,95 @@ spec fn cost_of(block: Block, segment: Segment, base: Int, length: Int) -> Int {
   if has_to_move { block.length } else { 0 }
 }
 
-// The segment is present. Only what was in its way has moved, the reports say how many bytes that
-// was, and no other address would have cost less.
-spec fn Memory.has_made_room(self, earlier: Memory, segment: Segment) -> Bool {
-  now = block_of(@table, segment) else return false
-  moved = earlier.cost_at(segment, now.base, now.length)
-  @keeps_blocks_outside(earlier.layout, segment, now.base, now.length)
-    and @traffic.displaced_since(earlier.traffic) == moved
-    and (@last_decision is some(made) and made.segment == segment and made.cost == moved)
-    and every base in 0..=earlier.core.size - now.length {
-      earlier.layout.has_lock_in(base, now.length)
-        or moved <= earlier.cost_at(segment, base, now.length)
+// The `span` bytes at `base` have no lock. They'd have room for the segment if the others there
+// slid together, or if those were swapped out and none is in the working set under `window`.
+spec fn Memory.could_make_room(
+  self,
+  segment: Segment,
+  window: Int,
+  base: Int,
+  span: Int,
+  length: Int,
+) -> Bool {
+  length <= span
+    and 0 <= base <= @core.size - span
+    and not @layout.has_lock_in(base, span)
+    and (span - @others_bytes_in(segment, base, span) >= length or every block in @layout.blocks {
+      if block.segment != segment and block.overlaps(base, span) {
+        not @table.is_in_working_set(block.segment, window)
+      }
+    })
+}
+
+spec fn Memory.others_bytes_in(self, segment: Segment, base: Int, span: Int) -> Int {
+  @layout.blocks.sum(block => bytes_unless_own(block, segment, base, span))
+}
+
+spec fn bytes_unless_own(block: Block, segment: Segment, base: Int, span: Int) -> Int {
+  if block.segment == segment { 0 } else { block.bytes_in_the_way(base, span) }
+}
+
+// A decision goes by the largest window, up to the memory's, that leaves a candidate, and no
+// candidate under that window costs less.
+spec fn Memory.is_best_choice(self, segment: Segment, length: Int, window: Int, cost: Int) -> Bool {
+  opaque
+
+  0 <= window <= @window and every base: Size {
+    every span: Size {
+      (if @could_make_room(segment, window, base, span, length) {
+        cost <= @cost_at(segment, base, span)
+      }) and (window == @window or not @could_make_room(segment, window + 1, base, span, length))
     }
+  }
+}
+
+// The total length of the blocks that are no longer at their bases.
+spec fn bytes_displaced(table: Table, earlier: Layout) -> Int {
+  earlier.blocks.sum(block => bytes_if_displaced(table, block))
+}
+
+spec fn bytes_if_displaced(table: Table, block: Block) -> Int {
+  if block_of(table, block.segment)?.base == block.base { 0 } else { block.length }
+}
+
+// The segment is present, by the best choice. No member of the working set under that choice's
+// window has been swapped out, and the reports say what happened. Only what was in the segment's
+// way has moved, except in a slide under a window above 0.
+spec fn Memory.has_made_room(self, earlier: Memory, segment: Segment) -> Bool {
+  opaque
+
+  now = block_of(@table, segment) else return false
+  made = @last_decision else return false
+  made.segment == segment
+    and earlier.is_best_choice(segment, now.length, made.window, made.cost)
+    and @keeps_working_set(earlier, made.window)
+    and made.cost == bytes_displaced(@table, earlier.layout)
+    and @traffic.displaced_since(earlier.traffic) == made.cost
+    and @traffic.forced_swaps == earlier.traffic.forced_swaps + Int(made.window < earlier.window)
+    and if made.method is not :slide or made.window == 0 {
+      @keeps_blocks_outside(earlier.layout, segment, now.base, now.length)
+        and made.cost == earlier.cost_at(segment, now.base, now.length)
+    }
+}
+
+// Each member of the earlier working set under `window` that was present still is.
+spec fn Memory.keeps_working_set(self, earlier: Memory, window: Int) -> Bool {
+  every block in earlier.layout.blocks {
+    if earlier.table.is_in_working_set(block.segment, window) { @has_present(block.segment) }
+  }
+}
+
+// The plan's group has left its bases, and is still present unless it was to be swapped out. The
+// other blocks are as they were.
+spec fn has_carried_out(table: Table, earlier: Layout, plan: Plan) -> Bool {
+  every i, block in earlier.blocks {
+    now = block_of(table, block.segment)
+    if plan.first <= i < plan.end {
+      now?.base != block.base and (now is none) == (plan.method is :swap_out)
+    } else {
+      now == block
+    }
+  }
 }
 
 // That's true of any segment that has come in, and the report counts it and its image's bytes.
