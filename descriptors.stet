@@ -43,7 +43,9 @@ pub type Table {
   vacant_slots: List<u32> = [],
 }
   claim every slot in @vacant_slots { slot < @entries.size and @entries[slot].state is :vacant }
-  claim every entry in @entries { entry.state is not :vacant or entry.locks == 0 }
+  claim every entry in @entries {
+    entry.state is not :vacant or (entry.locks == 0 and entry.last_use is none)
+  }
   claim every slot, entry in @entries {
     if entry.state is :vacant and entry.generation < last_generation {
       any listed in @vacant_slots { listed == slot }
@@ -58,6 +60,7 @@ pub type Table {
   claim every method { @keeps_deleted(old self) }
   claim every method except [remove, set_length] { @keeps_lengths(old self) }
   claim every method except [remove_lock] { @keeps_locked(old self) }
+  claim every method except [record_use] { @keeps_uses(old self) }
 
 pub fn Table.new() -> Table { Table {} }
 
@@ -91,8 +94,25 @@ pub fn Table.is_member(self, segment: Segment, window: Int) -> Bool {
 }
 
 pub fn Table.working_set(self, window: Int) -> WorkingSet {
+  claim every segment: Segment {
+    result.members.has(segment) == @is_in_working_set(segment, window)
+  }
+
+  claim @has_latest_first(result.members)
+  claim result.bytes == result.members.sum(member => @find(member)?.length else 0)
+
   var members = List<Segment>(), bytes = 0
   for slot, entry in @entries {
+    invariant every seen: Segment {
+      members.has(seen) == (seen.slot < slot and @is_in_working_set(seen, window))
+    }
+
+    invariant every j in 0..members.size {
+      every i in 0..j { members[i] != members[j] }
+    }
+
+    invariant bytes == members.sum(member => @find(member)?.length else 0)
+
     segment = Segment { slot: u32(slot), generation: entry.generation }
     if @is_member(segment, window) {
       members.push(segment)
@@ -172,6 +192,9 @@ pub inline fn Table.record_use(edit self, segment: Segment) {
 
 pub fn Table.add_lock(edit self, segment: Segment) {
   require @find(segment) is not none
+  claim (old self).find(segment) is some(was)
+    and @find(segment) == Descriptor { ..was, locks: was.locks + 1 }
+  claim @keeps_others(old self, segment)
 
   @entries[segment.slot].locks += 1
 }
@@ -206,6 +229,22 @@ pub spec fn Table.keeps_others(self, earlier: Table, changed: Segment) -> Bool {
 
 pub spec fn Table.is_in_working_set(self, segment: Segment, window: Int) -> Bool {
   @find(segment)?.last_use is some(time) and time > @clock - window
+}
+
+// No segment is listed twice, or after one that was used less recently.
+pub spec fn Table.has_latest_first(self, segments: [Segment]) -> Bool {
+  every j in 0..segments.size {
+    every i in 0..j {
+      segments[i] != segments[j] and @age(segments[i]) <= @age(segments[j])
+    }
+  }
+}
+
+// The clock and each last use are as they were, and a new segment has no last use.
+pub spec fn Table.keeps_uses(self, earlier: Table) -> Bool {
+  @clock == earlier.clock and every segment: Segment {
+    if @find(segment) is some(now) { now.last_use == earlier.find(segment)?.last_use }
+  }
 }
 
 // The clock has gone up by 1, that's the segment's last use, and nothing else has changed.

@@ -358,11 +358,9 @@ fn widest_window(layout: Layout, table: Table, need: Size) -> Int? {
       youngest.pop_back()
     }
 
-    prove if youngest.last() is some(top) {
-      every k in 0..youngest.size { ages[youngest[k]] <= ages[top] }
-    }
-
+    spec kept = youngest
     youngest.push_back(last)
+    proof pushing_lists_youngest(kept, youngest, ages, first, last)
 
     // Only a group without its youngest block could do better, so it sheds all up to that one.
     ceiling = layout.gap_end(last + 1)

@@ -142,7 +142,21 @@ pub type Memory {
     write,
   ] { @keeps_bytes(old self) }
   claim every pub method except [buffer, store, store_word, write] { @keeps_locked_bytes(old self) }
-  // Whichever call brings a segment in, it moves the fewest bytes that it can.
+  // Only these calls can be a use, and each says when it is.
+  claim every method except [
+    buffer,
+    resize,
+    translate,
+    load,
+    store,
+    load_word,
+    store_word,
+    read,
+    write,
+    lock,
+  ] { @table.keeps_uses(old @table) }
+  claim every method except [buffer, set_window] { @window == old @window }
+  // Whichever call brings a segment in, it uses the cheapest candidate plan.
   claim every pub method except [buffer] { @has_made_room_for_arrivals(old self) }
   // A call that faults changes nothing. A growth has a claim of its own for that.
   claim every method except [buffer, resize, grow] {
@@ -151,6 +165,7 @@ pub type Memory {
 
 pub fn Memory.new(capacity: Size) -> Memory {
   claim result.core.size == capacity and result.traffic == Traffic {}
+  claim result.clock() == 0 and result.window == 0
   claim every segment: Segment { result.descriptor(segment) is none }
 
   Memory { core: List.filled(capacity, u8(0)), layout: Layout.new(capacity) }
@@ -195,13 +210,15 @@ pub fn Memory.resize(edit self, segment: Segment, length: Int) fails Fault {
       and 0 <= length <= @core.size {
     if was.is_present() and length > was.length {
       if succeeds {
-        @has_made_room(old self, segment)
+        @has_made_room(old self, segment) and @has_used(old self, segment)
       } else {
         fails :no_room and @has_no_room(length)
       }
     } else {
-      succeeds and @traffic == old @traffic
+      succeeds and @traffic == old @traffic and @table.keeps_uses(old @table)
     }
+  } else {
+    fails
   }
 
   claim if succeeds { @has_resized(old self, segment, length) }
@@ -299,7 +316,18 @@ pub inline fn Memory.descriptor(self, segment: Segment) -> Descriptor? {
 // segment that isn't empty, or growth of a present segment. A descriptor has its segment's last.
 pub fn Memory.clock(self) -> Int { @table.clock }
 
-pub fn Memory.working_set(self) -> WorkingSet { @table.working_set(@window) }
+// Lists the working set. This looks at every descriptor, so that an access has no list to keep up.
+pub fn Memory.working_set(self) -> WorkingSet {
+  claim every segment: Segment {
+    result.members.has(segment)
+      == (@descriptor(segment)?.last_use is some(time) and time > @clock() - @window)
+  }
+
+  claim result.bytes == result.members.sum(member => @descriptor(member)?.length else 0)
+  claim @table.has_latest_first(result.members)
+
+  @table.working_set(@window)
+}
 
 // Returns the segments that are present, in order of address.
 pub fn Memory.blocks(self) -> [Block] { @layout.blocks }
@@ -324,6 +352,7 @@ pub fn Memory.gaps(self) -> Gaps {
 pub inline fn Memory.load(edit self, segment: Segment, offset: Int) -> u8 fails Fault {
   claim if fails and @is_inside(segment, offset, 1) { fails :no_room and @is_shut_out(segment) }
   claim if succeeds { @holds(segment, offset, [result]) }
+  claim if succeeds { @has_used(old self, segment) }
   claim if not (old self).is_inside(segment, offset, 1) { fails and identical(self, old self) }
   claim if (old self).present_address(segment, offset, 1) is some(at) {
     succeeds and result == @core[at] and @has_only_read(old self, segment, 1)
@@ -338,6 +367,7 @@ pub inline fn Memory.load(edit self, segment: Segment, offset: Int) -> u8 fails 
 pub inline fn Memory.store(edit self, segment: Segment, offset: Int, byte: u8) fails Fault {
   claim if fails and @is_inside(segment, offset, 1) { fails :no_room and @is_shut_out(segment) }
   claim if succeeds { @has_stored(old self, segment, offset, [byte]) }
+  claim if succeeds { @has_used(old self, segment) }
   claim if not (old self).is_inside(segment, offset, 1) { fails and identical(self, old self) }
   claim if (old self).present_address(segment, offset, 1) is some(at) {
     succeeds and @has_only_written(old self, segment, at, [byte])
@@ -353,6 +383,7 @@ pub inline fn Memory.store(edit self, segment: Segment, offset: Int, byte: u8) f
 pub inline fn Memory.load_word(edit self, segment: Segment, offset: Int) -> u64 fails Fault {
   claim if fails and @is_inside(segment, offset, 8) { fails :no_room and @is_shut_out(segment) }
   claim if succeeds { @holds(segment, offset, result.le_bytes()) }
+  claim if succeeds { @has_used(old self, segment) }
   claim if not (old self).is_inside(segment, offset, 8) { fails and identical(self, old self) }
   claim if (old self).present_address(segment, offset, 8) is some(at) {
     succeeds and result == @core.load_le64(at) and @has_only_read(old self, segment, 8)
@@ -367,6 +398,7 @@ pub inline fn Memory.load_word(edit self, segment: Segment, offset: Int) -> u64 
 pub inline fn Memory.store_word(edit self, segment: Segment, offset: Int, word: u64) fails Fault {
   claim if fails and @is_inside(segment, offset, 8) { fails :no_room and @is_shut_out(segment) }
   claim if succeeds { @has_stored(old self, segment, offset, word.le_bytes()) }
+  claim if succeeds { @has_used(old self, segment) }
   claim if not (old self).is_inside(segment, offset, 8) { fails and identical(self, old self) }
   claim if (old self).present_address(segment, offset, 8) is some(at) {
     succeeds and @has_only_written(old self, segment, at, word.le_bytes())
@@ -384,6 +416,7 @@ pub fn Memory.read(edit self, segment: Segment, offset: Int, count: Int) -> List
   }
 
   claim if succeeds { result.size == count and @holds(segment, offset, result) }
+  claim if succeeds { @has_used_if(old self, segment, count > 0) }
   claim if not (old self).is_inside(segment, offset, count) { fails and identical(self, old self) }
   claim if (old self).present_address(segment, offset, count) is some(at) {
     succeeds and result == @core[at..at + count] and @has_only_read(old self, segment, count)
@@ -401,6 +434,7 @@ pub fn Memory.write(edit self, segment: Segment, offset: Int, bytes: [u8]) fails
   }
 
   claim if succeeds { @has_stored(old self, segment, offset, bytes) }
+  claim if succeeds { @has_used_if(old self, segment, bytes.size > 0) }
   claim if not (old self).is_inside(segment, offset, bytes.size) {
     fails and identical(self, old self)
   }
@@ -419,6 +453,7 @@ pub fn Memory.write(edit self, segment: Segment, offset: Int, bytes: [u8]) fails
 pub fn Memory.lock(edit self, segment: Segment) -> Transfer fails Fault {
   claim if fails and @descriptor(segment) is not none { fails :no_room and @is_shut_out(segment) }
   claim if succeeds { result.segment == segment and @is_held_for(result) }
+  claim if succeeds { @has_used_if(old self, segment, result.length > 0) }
   claim if succeeds and result.length > 0 {
     block_of(@table, segment)
       == Block { segment, base: result.base, length: result.length, is_locked: true }
@@ -437,6 +472,7 @@ pub fn Memory.lock(edit self, segment: Segment) -> Transfer fails Fault {
   spec arrived = self
   @table.add_lock(segment)
   show_lock(edit @layout, @table, segment)
+  prove agree(@table, @layout.blocks)
   proof a_use_moves_nothing(self, arrived, old self, segment)
   Transfer { segment, base, length: descriptor.length }
 }
@@ -512,12 +548,14 @@ inline fn Memory.translate(edit self, segment: Segment, offset: Int, count: Int)
   }
 
   claim if (old self).has_present(segment) { made_one_lookup() }
+  claim if succeeds { @has_used_if(old self, segment, count > 0) }
   claim if succeeds and count > 0 { @present_address(segment, offset, count) == result }
 
   descriptor = @descriptor(segment) else fail :no_such_segment
   if offset < 0 or count < 0 or offset > descriptor.length - count { fail :out_of_bounds }
   if descriptor.is_present() {
     if count > 0 { @table.record_use(segment) }
+    prove every other: Segment { block_of(@table, other) == block_of(old @table, other) }
     return descriptor.base + offset
   }
 
@@ -526,6 +564,7 @@ inline fn Memory.translate(edit self, segment: Segment, offset: Int, count: Int)
   base = @bring_in(segment, descriptor.length)
   spec arrived = self
   @table.record_use(segment)
+  prove every other: Segment { block_of(@table, other) == block_of(arrived.table, other) }
   proof a_use_moves_nothing(self, arrived, old self, segment)
   base + offset
 }
@@ -687,6 +726,7 @@ fn decision(map: Layout, segment: Segment, plan: Plan, candidates: Candidates) -
 
 fn Memory.report(edit self, take made: Decision) {
   claim identical(@last_decision, some(old made))
+  claim @traffic.forced_swaps == old @traffic.forced_swaps + Int((old made).window < @window)
 
   if made.window < @window { @traffic.forced_swaps += 1 }
   @last_decision = made

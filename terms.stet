@@ -23,6 +23,18 @@ spec fn Memory.has_only_accessed(self, earlier: Memory, segment: Segment, count:
     }
 }
 
+spec fn Memory.has_used_if(self, earlier: Memory, segment: Segment, is_use: Bool) -> Bool {
+  if is_use { @has_used(earlier, segment) } else { @table.keeps_uses(earlier.table) }
+}
+
+// The clock has gone up by 1, and that's the segment's last use. The others have kept theirs.
+spec fn Memory.has_used(self, earlier: Memory, segment: Segment) -> Bool {
+  @clock() == earlier.clock() + 1 and every other: Segment {
+    @descriptor(other)?.last_use
+      == if other == segment { @clock() } else { earlier.descriptor(other)?.last_use }
+  }
+}
+
 spec fn Memory.has_only_read(self, earlier: Memory, segment: Segment, count: Int) -> Bool {
   @has_only_accessed(earlier, segment, count) and @core == earlier.core
 }
@@ -106,7 +118,7 @@ spec fn Memory.is_waiting(self, segment: Segment, length: Int) -> Bool {
 
 // No descriptor has changed, except that an unlocked segment may have slid or gone out.
 spec fn has_only_moved_unlocked(table: Table, earlier: Table) -> Bool {
-  table.keeps_deleted(earlier) and every segment: Segment {
+  table.keeps_deleted(earlier) and table.keeps_uses(earlier) and every segment: Segment {
     if earlier.find(segment) is some(was) and was.is_present() and not was.is_locked() {
       table.find(segment) is some(now) and now.length == was.length and not now.is_locked()
     } else {

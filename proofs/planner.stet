@@ -197,6 +197,24 @@ spec fn lists_youngest(youngest: Deque<Size>, ages: [Int], first: Int, end: Int)
   }
 }
 
+proof fn pushing_lists_youngest(
+  kept: Deque<Size>,
+  youngest: Deque<Size>,
+  ages: [Int],
+  first: Size,
+  last: Size,
+) {
+  require first <= last < ages.size, lists_youngest(kept, ages, first, last)
+  require every i in start_of(kept, first, kept.size)..last { ages[i] >= ages[last] }
+  require kept.size == 0 or ages[kept[kept.size - 1]] < ages[last]
+  require youngest.size == kept.size + 1, youngest[kept.size] == last
+  require every k in 0..kept.size { youngest[k] == kept[k] }
+  claim lists_youngest(youngest, ages, first, last + 1)
+
+  prove every k in 0..=kept.size { start_of(youngest, first, k) == start_of(kept, first, k) }
+  prove every k in 0..kept.size { ages[kept[k]] <= ages[kept[kept.size - 1]] }
+}
+
 // The group spans `need` bytes, and none of its blocks is younger than `age`.
 spec fn is_as_old_as(
   layout: Layout,

@@ -24,6 +24,8 @@ spec fn Memory.own_cost(self, segment: Segment, base: Int) -> Int {
 // `others` is the map without the segment, so the planner's prices and candidates there are the
 // ones that the memory's claims use.
 spec fn Memory.is_planned_on(self, others: Layout, segment: Segment) -> Bool {
+  opaque
+
   (every block in @layout.blocks { block.segment == segment or others.blocks.has(block) })
     and every base: Int {
       every span: Int {
@@ -148,6 +150,7 @@ proof fn the_plan_made_room(
 
   claim now.has_made_room(earlier, segment)
 
+  unfold earlier.is_planned_on(others, segment)
   add_up_what_was_displaced(now.table, others, plan, others.blocks.size)
   prove every tried: Int {
     every base: Size {
@@ -170,11 +173,18 @@ proof fn the_plan_made_room(
 // Recording a use or a lock moves nothing, so whatever room was made still has been.
 proof fn a_use_moves_nothing(now: Memory, between: Memory, earlier: Memory, segment: Segment) {
   require now.traffic == between.traffic, identical(now.last_decision, between.last_decision)
+  require now.core == between.core, identical(now.images, between.images)
   require now.table.keeps_others(between.table, segment)
   require now.descriptor(segment) is some(found)
     and between.descriptor(segment) is some(was)
     and found.is_in_place_of(was)
   claim if between.has_made_room(earlier, segment) { now.has_made_room(earlier, segment) }
+  claim if between.has_no_arrival_but(earlier, segment)
+      and between.has_made_room_for_arrivals(earlier) {
+    now.has_no_arrival_but(earlier, segment) and now.has_made_room_for_arrivals(earlier)
+  }
+
+  claim if between.keeps_bytes(earlier) { now.keeps_bytes(earlier) }
 
   sum_same(
     earlier.layout.blocks,
