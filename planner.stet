@@ -135,7 +135,6 @@ pub fn weigh_growth(
   gap = layout.position_of(grower.base)
   if layout.gap_end(gap) - grower.base >= need {
     plan = fit_in(gap, grower.base)
-    proof if has_left { group_has_all_in_the_way(layout, plan, need) }
     return Candidates { window, fit: plan }
   }
 
@@ -161,7 +160,6 @@ pub fn weigh_growth(
     }
   } by {
     a_group_could_make_room(layout, table, elsewhere.window, grower.base, span, need)
-    prove first_above(layout, grower.base) == gap
   }
 
   proof if has_left and candidates.cheapest() is some(plan) {
@@ -172,10 +170,8 @@ pub fn weigh_growth(
 
     prove plan.cost == bytes_in(layout, plan.first, plan.end) + cost_to_move(grower, plan.base)
     group_has_all_in_the_way(layout, plan, need)
-    prove spares(layout, table, elsewhere.window, plan.method, plan.first, plan.end)
     if plan.method is not :slide or elsewhere.window == 0 {
       prove could_make_room(layout, table, elsewhere.window, plan.base, need, need)
-      prove plan.cost <= cost_to_grow(layout, grower, plan.base, need)
     }
   }
 

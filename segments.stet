@@ -648,7 +648,6 @@ fn Memory.grow(edit self, at: Size, length: Size) fails Fault {
   candidates = planner.weigh_growth(@layout, @table, @window, block, length)
   plan = candidates.cheapest() else {
     @layout.replace(at, at, [block])
-    prove @layout.blocks == old @layout.blocks
     fail :no_room
   }
 
@@ -766,7 +765,6 @@ fn Memory.make_room(edit self, plan: Plan, _need: Size) {
   claim @layout.is_free(plan.base, _need)
   claim has_only_moved_unlocked(@table, old @table)
 
-  proof planner.bytes_in_is_a_sum(@layout, plan.first, plan.end)
   match plan.method {
     :fit => {}
     :slide => {
@@ -804,7 +802,6 @@ fn Memory.slide_down(edit self, first: Size, end: Size) {
         and every done in 0..i { group[done].base < @layout.blocks[first + done].base }
     }
 
-    invariant every done in 0..i { group[done].segment == @layout.blocks[first + done].segment }
     invariant floor <= floor_of(@layout, first + i)
     invariant floor == if i == 0 { floor_of(@layout, first) } else { group[i - 1].end() }
     invariant are_in_order(blocks, 0, @core.size)
@@ -848,10 +845,6 @@ fn Memory.slide_up(edit self, first: Size, end: Size) {
       ceiling > floor_of(@layout, first + i)
         and @traffic.displaced_since(old @traffic) == ceiling_of(@layout, end) - ceiling
         and every done in i..group.size { group[done].base > @layout.blocks[first + done].base }
-    }
-
-    invariant every done in i..group.size {
-      group[done].segment == @layout.blocks[first + done].segment
     }
 
     invariant ceiling >= ceiling_of(@layout, first + i)

@@ -81,7 +81,7 @@ pub proof fn bytes_in_is_a_sum(layout: Layout, first: Int, end: Int) {
   if first < end { bytes_in_is_a_sum(layout, first, end - 1) }
 }
 
-// The same for a stretch where room could be made, which may take a slide.
+// The blocks in a stretch where room could be made are a group that could slide or be swapped out.
 proof fn a_group_could_make_room(
   layout: Layout,
   table: Table,
@@ -108,7 +108,6 @@ proof fn a_slide_needs_free_bytes(layout: Layout, need: Size) {
   claim every end in 1..=layout.blocks.size {
     every first in 0..end { not makes_room(layout, :slide, first, end, need) }
   } by {
-    bytes_in_is_a_sum(layout, 0, layout.blocks.size)
     shedding_leaves_less_room(layout, 0)
     blocks_above_fit(layout, end)
   }
@@ -167,6 +166,7 @@ proof fn best_slide_lies_between_gaps(
   require beats_groups_below(plan, layout, table, window, :slide, need, layout.blocks.size)
   claim lies_between_gaps(layout, plan)
 
+  // Either of these smaller groups would be cheaper, so neither can make the room.
   prove not is_candidate(layout, table, window, :slide, plan.first + 1, plan.end, need)
   prove not is_candidate(layout, table, window, :slide, plan.first, plan.end - 1, need)
 }
@@ -210,9 +210,6 @@ proof fn pushing_lists_youngest(
   require youngest.size == kept.size + 1, youngest[kept.size] == last
   require every k in 0..kept.size { youngest[k] == kept[k] }
   claim lists_youngest(youngest, ages, first, last + 1)
-
-  prove every k in 0..=kept.size { start_of(youngest, first, k) == start_of(kept, first, k) }
-  prove every k in 0..kept.size { ages[kept[k]] <= ages[kept[kept.size - 1]] }
 }
 
 // The group spans `need` bytes, and none of its blocks is younger than `age`.

@@ -41,8 +41,6 @@ spec fn Memory.is_planned_on(self, others: Layout, segment: Segment) -> Bool {
 proof fn cost_of_arriving(memory: Memory, segment: Segment) {
   require not memory.has_present(segment)
   claim memory.is_planned_on(memory.layout, segment)
-
-  cost_among_others(memory.layout, segment)
 }
 
 proof fn cost_of_growing(memory: Memory, others: Layout, at: Size) {
@@ -60,20 +58,6 @@ proof fn cost_of_growing(memory: Memory, others: Layout, at: Size) {
   claim memory.is_planned_on(others, grower.segment)
 
   cost_among_others(others, grower.segment)
-  prove every base: Int {
-    every span: Int {
-      memory.cost_at(grower.segment, base, span) == planner.cost_to_grow(others, grower, base, span)
-        and memory.others_bytes_in(grower.segment, base, span)
-          == others.bytes_in_the_way(base, span)
-    }
-  } by {
-    sum_without(memory.layout.blocks, at, block => cost_of(block, grower.segment, base, span))
-    sum_without(
-      memory.layout.blocks,
-      at,
-      block => bytes_unless_own(block, grower.segment, base, span),
-    )
-  }
 }
 
 proof fn cost_among_others(others: Layout, segment: Segment) {
@@ -162,12 +146,8 @@ proof fn the_plan_made_room(
     }
   }
 
-  prove earlier.is_best_choice(segment, length, window, plan.cost) by {
-    unfold earlier.is_best_choice(segment, length, window, plan.cost)
-  }
-
+  prove earlier.is_best_choice(segment, length, window, plan.cost)
   prove now.keeps_working_set(earlier, window)
-  unfold now.has_made_room(earlier, segment)
 }
 
 // Recording a use or a lock moves nothing, so whatever room was made still has been.
