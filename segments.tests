@@ -318,8 +318,9 @@ test "a segment that's swapped out by hand comes back when it's touched" {
 
 // test/access_work.sh measures this. It makes each kind of access to the middle one of some present
 // segments, which have gaps between them.
-fn access_among(count: Size, length: Size, rounds: Size) -> Int {
+fn access_among(count: Size, length: Size, window: Int, rounds: Size) -> Int {
   var memory = Memory.new(2 * count * length), sum = 0
+  memory.set_window(window)
   made = List.filled_by(2 * count, _ => memory.holding("x".repeat(length)))
   for at in 1..made.size by 2 { memory.delete(made[at]) }
 
@@ -336,4 +337,4 @@ fn access_among(count: Size, length: Size, rounds: Size) -> Int {
   sum
 }
 
-expect access_among(3, 16, 2) == 12
+expect access_among(3, 16, 0, 2) == 12

@@ -1,6 +1,7 @@
 #!/bin/sh
-# An ordinary access has to do the same work however many segments and gaps there are, and however
-# long they are. `stet eval --cost` counts work and not time, so the two counts are exactly equal.
+# An ordinary access has to do the same work however many segments and gaps there are, however long
+# they are, and whatever the window. `stet eval --cost` counts work and not time, so the counts are
+# exactly equal.
 set -eu
 
 work() {
@@ -14,7 +15,10 @@ access_work() {
   echo $((with_accesses - without))
 }
 
-small=$(access_work "1, 16")
-large=$(access_work "500, 256")
-echo "$small units of work with one short segment, and $large with 500 long ones"
-[ "$small" -gt 0 ] && [ "$large" -eq "$small" ]
+small=$(access_work "1, 16, 0")
+[ "$small" -gt 0 ]
+for window in 0 1000000; do
+  large=$(access_work "500, 256, $window")
+  echo "$small units of work with one short segment, and $large with 500 long ones in window $window"
+  [ "$large" -eq "$small" ]
+done
