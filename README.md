@@ -5,7 +5,8 @@ without pages.
 
 An address is a segment number and an offset, which is checked against the segment's descriptor.
 When an absent segment is touched and no gap fits it, the memory weighs sliding a group of neighbors
-together against swapping a group out, and does whichever moves fewer bytes.
+together against swapping a group out, and does whichever moves fewer bytes. Given a window, it also
+keeps the recently used segments, the working set, in memory.
 
 ## Using it
 
@@ -36,14 +37,27 @@ Add this folder to your project with `stet add DIR school/segments`.
 | `resize(segment, length)` | Shrinks or grows a segment. To grow, it pushes its neighbors away or moves itself |
 | `lock(segment)`, `buffer(transfer)`, `unlock(transfer)` | Holds a segment still while a device uses its physical bytes |
 | `swap_out(segment)`, `compact()` | Moves things by hand |
-| `traffic` | The bytes slid, swapped out and swapped in so far, and `bytes_moved()`, their sum |
+| `set_window(window)`, `window` | How many of the latest uses make up the working set. It starts at 0 |
+| `clock()`, `descriptor(segment)?.last_use` | The number of uses so far, and what it was at a segment's last use |
+| `working_set()` | Its `members`, most recently used first, and `bytes`, the total of their lengths |
+| `traffic` | The bytes slid, swapped out and swapped in so far, `bytes_moved()`, their sum, and the counts of `arrivals` and `forced_swaps` |
 | `gaps()` | The gaps' count, total and largest, and `stranded()`, the free bytes outside the largest |
-| `last_decision` | How room was last found, and the cost of the best slide and the best swap that were weighed |
+| `last_decision` | How room was last found, the cost of the best slide and the best swap that were weighed, the `window` that it went by, and the other segments that it `displaced` |
 | `descriptor(segment)`, `blocks()`, `core` | Looks at a descriptor, the memory's map or its bytes, without touching anything |
 
 A call that can't be done fails with a `Fault`, and changes nothing. Use a segment number or a
 transfer only with the memory that it came from. Unlock each transfer, even if a later call faults,
 or its segment stays locked for good. NOTES.md has the finer rules.
+
+## The working set
+
+Small, busy segments are the cheapest to swap out, so they thrash. After `memory.set_window(20)`,
+making room spares each segment that had one of the last 20 uses. A use is an access of at least one
+byte, a lock of a segment that isn't empty, or a growth of a present one.
+
+A plan is a candidate if it swaps out none of those members, though it may slide them, and the
+cheapest candidate is used. If there's none, that call alone goes by the largest smaller window that
+leaves one. That's a forced swap.
 
 ## The demo
 
@@ -57,12 +71,27 @@ runs one workload in memories of five sizes. It begins:
     aaaaaaaCCCggggggg.eeeeeffffff...      3      1     c is locked for a transfer
     aaaaaaaCCCggggggghhhh..ffffff...      8      2     h needs 4: swap_out (slide 11, swap 5)
 
+It ends with 20,000 touches on 46 segments in 48 KiB, 90% of them on six small, busy ones:
+
+            window      arrivals  of busy ones  forced swaps   bytes moved
+                 0        11,588        10,597             0    11,696,378
+                 5         1,299           188             0     3,745,998
+                20         1,061            10             0     3,504,638
+                50         1,032             6             0     3,629,781
+               200           900             6            43     4,292,637
+             1,000           837             6           620     6,628,668
+
 ## Speed
 
-bench/main.stet is built in the same way. An ordinary load takes 1 to 2 ns, with the addresses in
-the cache. Making room in a full memory sweeps the segments that are present, which takes about 3 µs
-for 900 of them and 0.7 ms for 118,000. Even if no bytes move, a segment that arrives, leaves or
-grows shifts the entries above it in the map, which takes 15 to 30 µs among 100,000.
+bench/main.stet is built in the same way. An ordinary load takes 4 to 8 ns, with the addresses in
+the cache, of which recording the use is 1 to 2. Making room in a full memory sweeps the segments that
+are present, which takes about 9 µs for 900 of them and 1.3 ms for 118,000. A window adds a look at
+each one's descriptor, and a forced swap adds two sweeps, however large the window. Among 100,000
+that comes to 3 to 8 ms, or up to 15 if most of them have to move. `working_set()` looks at every
+descriptor, and takes about 4 ms for 100,000 members.
+
+Even if no bytes move, a segment that arrives, leaves or grows shifts the entries above it in the map,
+which takes 15 to 30 µs among 100,000.
 
 ## What's proved
 
@@ -83,14 +112,25 @@ the claims in segments.stet use.
 - **Contents.** A segment starts as zeros, and a read gives what was last written, however the
   segment has slid or been swapped since. A write changes no other byte of any segment. A resize
   keeps the bytes that are still inside, and adds zeros. So nobody reads another segment's leftovers.
-- **Fewest bytes.** When a call brings a segment in or grows a present one, it moves only the
-  segments that are in the way, and the growing segment if its base changes. No other address that's
-  clear of locks would have moved fewer bytes. `traffic`'s bytes slid and swapped out together rise
-  by exactly that number, and it's `last_decision.cost`.
-- **No needless refusal.** An access inside a segment, a lock, or a resize of an unlocked segment to
-  a valid length succeeds, unless it needs room and every stretch that's long enough has a locked
-  byte. It then faults with `no_room`. A new memory has the size that was asked for and no segments,
-  and `create` accepts any valid length until all 2^32 slots for numbers are in use or retired.
+- **The clock.** Each use adds 1 to the clock, and that becomes its segment's last use. Nothing else
+  changes either, and a new segment has no last use. Only `set_window` changes the window. It changes
+  nothing else, and faults just if the window is negative.
+- **The working set.** `working_set()` lists exactly the members, once each and most recent first,
+  with the total of their lengths.
+- **Members are spared.** When a call brings a segment in or grows a present one, it swaps out no
+  member if a gap, a slide of neighbors or a swap of neighbors that aren't members could have made the
+  room. Otherwise it goes by the largest window under which one could, spares that window's members,
+  and counts one forced swap. `last_decision.window` is the window that it went by.
+- **Fewest bytes.** No candidate under that window would have moved fewer bytes. The lengths of the
+  segments that left their bases add up to `last_decision.cost`, and `traffic`'s bytes slid and
+  swapped out together rise by exactly that. Except in a slide under a window above 0, the only other
+  segments that move are those in the way. With a window of 0, no other address that's clear of locks
+  would have moved fewer bytes, by any kind of plan.
+- **No needless refusal.** Whatever the window, an access inside a segment, a lock, or a resize of an
+  unlocked segment to a valid length succeeds, unless it needs room and every stretch that's long
+  enough has a locked byte. It then faults with `no_room`. A new memory has the size that was asked
+  for and no segments, and `create` accepts any valid length until all 2^32 slots for numbers are in
+  use or retired.
 - **Faults.** A call that faults changes nothing, whatever the fault. After a growth that finds no
   room, the private index of gaps has the same gaps, but may store them differently.
 - **One lookup.** Each of the six accesses, inside a present segment, moves nothing, looks in the
@@ -111,19 +151,25 @@ and unlocking it then releases someone else's lock.
 ## What's only tested
 
 These are tested by examples, and against a plain model on random runs and on every growth in every
-memory of seven bytes:
+memory of seven bytes. Under four windows above 0, the model also checks every arrival and growth in
+every memory of six bytes, each with a random order of use.
 
 - No call panics or runs forever.
-- `last_decision`'s method, `slide_cost` and `swap_cost`, and which plan or gap wins a tie.
+- `last_decision`'s method, `slide_cost`, `swap_cost` and `displaced`, and which plan or gap wins a
+  tie.
 - How `traffic` is split between bytes slid and swapped out, the count of gaps, and that a call which
-  needs no room moves nothing.
+  needs no room moves nothing and counts no forced swap.
 - What `compact` moves and reports, and that it closes the gaps.
 - Which fault a bad number, a bad offset, a bad resize or a locked segment gets.
 
 `bytes_moved()` and `stranded()`, which are worked out from those figures, are tested by examples.
 
 That an ordinary access has no other search or sweep is tested by test/access_work.sh. It counts the
-work of all six accesses, which has to be exactly the same with one segment as with 500 longer ones.
+work of all six accesses, which has to be exactly the same with one segment as with 500 longer ones,
+with or without a window.
+
+That a forced swap among 100,000 segments is quick is tested by tests/working_set.tests, under a loose
+limit on time.
 
 That a deleted or shortened segment gives its space in the backing store back to the host is tested
 by tests/footprint.tests, under a limit on memory.
