@@ -1,7 +1,9 @@
 # Notes
 
 ## Open questions about the spec
-None.
+- What should a smaller size do to a locked segment that would reach past the new end? The ticket
+  swaps out every such segment, and doesn't mention locks, but rule 3 keeps a locked one where it is.
+  For now the call faults with `locked`, and works once the segment is unlocked.
 
 ## Rules that must always hold
 1. An offset outside my segment always faults, and touches nothing.
@@ -14,6 +16,9 @@ None.
 8. A call that faults changes nothing.
 9. Making room never swaps out a segment in my working set if any plan could have spared them all.
 10. Whatever the window, I'm refused room only when locks leave no stretch that's long enough.
+11. Once the size has been changed, the memory has exactly the size that I asked for, and no segment
+    runs past its end.
+12. Changing the size leaves each segment that lies wholly below the new end where it was.
 
 ## Other rules
 - A plan uses a gap, slides one group of neighbors together, or swaps one such group out. It never
@@ -51,3 +56,12 @@ None.
 - If locked segments leave no stretch that's long enough, the call faults with `no_room`, and doesn't
   wait.
 - The backing store has no limit.
+- Setting the memory's size adds bytes or takes them away at the top. Added bytes are free, and hold
+  zeros. The gaps, the plans and the limit on a segment's length go by the size that it has now.
+  Setting the size that it already has changes nothing.
+- An unlocked, present segment that would reach past the new end is swapped out whole, even if it's in
+  the working set or would fit in a lower gap. Nothing slides, and nothing comes back until it's touched.
+- Those bytes count as swapped out. Setting the size isn't making room, a forced swap or a use, so the
+  last decision, the clock, the window and the working set stay as they were.
+- A size that's negative, or less than the length of any undeleted segment, present or absent, faults
+  with `bad_size`, even if a lock is in the way too.
