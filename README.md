@@ -59,6 +59,11 @@ A plan is a candidate if it swaps out none of those members, though it may slide
 cheapest candidate is used. If there's none, that call alone goes by the largest smaller window that
 leaves one. That's a forced swap.
 
+A plan is a gap, one slide of neighbors or one swap of neighbors, and never a mix of them. So a swap
+can be forced even though the members and the newcomer would all fit, and in a small memory most
+forced swaps may be of that kind. If b and d are the members in a full `aabbccdd`, a newcomer of 4
+bytes forces one of them out, though swapping out a and c and sliding b would have spared both.
+
 ## The demo
 
 `stet build demo/main.stet -o tmp/demo && tmp/demo` draws a small memory after each step, and then

@@ -163,6 +163,17 @@ test "a forced swap of a group" {
   expect base_of(memory, e) == 0 and memory.traffic.forced_swaps == 1
 }
 
+test "a swap can be forced even though the members and the newcomer would all fit" {
+  var memory = memory_with(8, 2)
+  (a, b, c) = (memory.create(2), memory.create(2), memory.create(2))
+  (d, e) = (memory.create(2), memory.create(4))
+  touch(edit memory, [a, b, c, d, b, d])
+  expect memory.working_set() == WorkingSet { members: [d, b], bytes: 4 }
+
+  touch(edit memory, [e])
+  expect base_of(memory, b) is none and memory.traffic.forced_swaps == 1
+}
+
 test "locks come first" {
   var memory = memory_with(10, 100)
   (a, b, c) = (memory.create(5), memory.create(2), memory.create(3))
