@@ -138,6 +138,17 @@ pub fn Layout.replace(edit self, first: Size, end: Size, take blocks: List<Block
   proof unfold @gaps.is_index_of(@blocks, @capacity)
 }
 
+// Moves the end of memory, which changes only the last gap.
+pub fn Layout.set_capacity(edit self, capacity: Size) {
+  proved require every block in @blocks { block.end() <= capacity }
+  claim @capacity == capacity and @blocks == old @blocks
+
+  last = @blocks.size
+  @gaps.remove(@blocks, @capacity, last, last + 1)
+  @capacity = capacity
+  @gaps.add(@blocks, @capacity, last, last + 1)
+}
+
 // Adds the gaps whose numbers are in first..end.
 fn GapIndex.add(edit self, blocks: [Block], capacity: Size, first: Size, end: Size) {
   proved require first < end <= blocks.size + 1

@@ -19,6 +19,18 @@ test "removing a block joins the gaps on both sides of it" {
   expect (layout.free(), layout.gap_count(), layout.largest_gap()) == (9, 1, 9)
 }
 
+test "moving the end of memory stretches, closes or opens the last gap" {
+  var layout = layout_of("..aaa.")
+  layout.set_capacity(9)
+  expect (layout.free(), layout.gap_count(), layout.largest_gap()) == (6, 2, 4)
+  expect layout.best_fit(3) == 1
+  layout.set_capacity(5)
+  expect (layout.free(), layout.gap_count(), layout.largest_gap()) == (2, 1, 2)
+  expect layout.best_fit(3) is none
+  layout.set_capacity(6)
+  expect (layout.free(), layout.gap_count(), layout.largest_gap()) == (3, 2, 2)
+}
+
 test "a memory that's full, or has no bytes, has no gaps" {
   layout = layout_of(each("aab", ""))
   expect (layout.free(), layout.gap_count(), layout.largest_gap()) == (0, 0, 0)
