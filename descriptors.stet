@@ -124,6 +124,11 @@ pub fn Table.working_set(self, window: Int) -> WorkingSet {
   WorkingSet { members, bytes }
 }
 
+// This looks at every descriptor, so that no other call has a longest length to keep up.
+pub fn Table.has_longer_than(self, size: Int) -> Bool {
+  @entries.any(entry => entry.state is not :vacant and entry.length > size)
+}
+
 // Adds an absent segment. Returns none if all 2^32 slots are used up.
 pub fn Table.add(edit self, length: Size) -> Segment? {
   claim if result is none { @is_used_up() }

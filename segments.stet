@@ -28,6 +28,7 @@ pub type Fault =
   | no_room
   | out_of_numbers
   | bad_window
+  | bad_size
 
 pub Fault is Shown {
   fn text(self) -> Text {
@@ -39,6 +40,7 @@ pub Fault is Shown {
       :no_room => "locked segments leave no stretch of memory that's long enough"
       :out_of_numbers => "the segment numbers are used up"
       :bad_window => "the window can't be negative"
+      :bad_size => "the memory's size can't be negative, or less than a segment's length"
     }
   }
 }
@@ -236,7 +238,7 @@ pub fn Memory.resize(edit self, segment: Segment, length: Int) fails Fault {
   if descriptor.is_locked() { fail :locked }
 
   if not descriptor.is_present() {
-    if edit @images.get(segment) is some(image) { cut_image(edit image, length) }
+    if edit @images.get(segment) is some(image) { cut_bytes(edit image, length) }
     @table.set_length(segment, length)
   } else if length > descriptor.length {
     @grow(@layout.position_of(descriptor.base), length)
@@ -248,13 +250,12 @@ pub fn Memory.resize(edit self, segment: Segment, length: Int) fails Fault {
   }
 }
 
-// Drops an image's bytes past `length`. Giving their space back to the host copies the rest, so
-// that waits until the size falls below a power of two. An image then holds less than twice its
-// size.
-fn cut_image(edit image: List<u8>, length: Size) {
-  was = image.size
-  image.truncate(length)
-  if image.size.bit_width() < was.bit_width() { image.shrink_to_fit() }
+// Drops the bytes past `length`. Giving their space back to the host copies the rest, so that waits
+// until the size falls below a power of two. An image then holds less than twice its size.
+fn cut_bytes(edit bytes: List<u8>, length: Size) {
+  was = bytes.size
+  bytes.truncate(length)
+  if bytes.size.bit_width() < was.bit_width() { bytes.shrink_to_fit() }
 }
 
 // Sends a segment to the backing store now, if it's present. It comes back when it's next touched.
@@ -303,6 +304,21 @@ pub fn Memory.set_window(edit self, window: Int) fails Fault {
 
   if window < 0 { fail :bad_window }
   @window = window
+}
+
+// Adds free bytes of zeros at the top of the memory, or takes bytes away there. A segment that
+// would reach past the new end is swapped out, and if one of those is locked, the call faults
+// instead.
+pub fn Memory.set_size(edit self, size: Int) fails Fault {
+  if size == @core.size { return }
+  if size < 0 or @table.has_longer_than(size) { fail :bad_size }
+
+  first = @layout.blocks.partition_point(block => block.end() <= size)
+  if @layout.blocks[first..].any(block => block.is_locked) { fail :locked }
+
+  @swap_out_group(first, @layout.blocks.size)
+  if size < @core.size { cut_bytes(edit @core, size) } else { @core.grow_to(size, 0) }
+  @layout.set_capacity(size)
 }
 
 // Returns a copy of a segment's descriptor, without touching the segment.

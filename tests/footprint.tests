@@ -65,3 +65,13 @@ test "a segment that's swapped out can be cut a byte at a time" {
     for cut in 1..=128 << 10 { memory.resize(segment, (16 << 20) - cut) }
   }) succeeds
 }
+
+test "a memory that's now small takes little of the host's memory" {
+  expect tasks.isolated(limits: tasks.Limits { memory: host_limit }, () => {
+    var memories = List<Memory>()
+    for at in 0..64 {
+      memories.push(Memory.new(capacity))
+      memories[at].set_size(1)
+    }
+  }) succeeds
+}

@@ -2,20 +2,7 @@
 
 import segments { Decision, Memory, Segment, WorkingSet }
 import tasks
-
-fn memory_with(capacity: Size, window: Int) -> Memory {
-  var memory = Memory.new(capacity)
-  memory.set_window(window)
-  memory
-}
-
-fn touch(edit memory: Memory, touched: [Segment]) {
-  for segment in touched { _ = memory.load(segment, 0) }
-}
-
-fn base_of(memory: Memory, segment: Segment) -> Int? {
-  memory.blocks().first_where(block => block.segment == segment)?.base
-}
+import ./helpers { base_of, memory_with, touch }
 
 fn last_use(memory: Memory, segment: Segment) -> Int? { memory.descriptor(segment)?.last_use }
 
