@@ -9,7 +9,8 @@ import ./decisions { expected_decision }
 
 const capacity = 24
 
-// Both ranges go a little past what's valid.
+// Each range goes a little past what's valid in a new memory.
+type NewSize = Int where -1 <= it <= capacity + 8
 type Length = Int where -1 <= it <= capacity + 1
 type Offset = Int where -1 <= it <= 9
 
@@ -25,6 +26,7 @@ type Step =
   | lock(u8)
   | unlock(u8)
   | set_window(Int)
+  | set_size(NewSize)
 
 type Run {
   memory: Memory = Memory.new(capacity),
@@ -59,6 +61,7 @@ fn Run.perform(edit self, step: Step) {
     :lock(choice) => @lock(@pick(choice))
     :unlock(choice) => @unlock(choice)
     :set_window(window) => @set_window(window)
+    :set_size(size) => @set_size(size)
   }
 
   moved = @check_traffic(before, needs_room)
@@ -67,7 +70,7 @@ fn Run.perform(edit self, step: Step) {
     least = @least_cost(before, segment, @contents[segment].size) else panic("it found room")
     if @window == 0 { expect moved == least } else { expect moved >= least }
     if moved > 0 { expect @memory.last_decision?.cost == moved }
-  } else if step is not :swap_out(_) | :compact {
+  } else if step is not :swap_out(_) | :compact | :set_size(_) {
     expect moved == 0
   }
 
@@ -215,6 +218,22 @@ fn Run.set_window(edit self, window: Int) -> Segment? {
     @window = window
   }
 
+  none
+}
+
+fn Run.set_size(edit self, size: Int) -> Segment? {
+  var core = copy @memory.core, blocks = copy @memory.blocks()
+  if size < 0 or @contents.any((_, bytes) => bytes.size > size) {
+    expect @memory.set_size(size) fails :bad_size
+  } else if @transfers.any(transfer => transfer.base + transfer.length > size) {
+    expect @memory.set_size(size) fails :locked
+  } else {
+    @memory.set_size(size)
+    core = List.filled_by(size, at => core.get(at) else 0)
+    blocks.retain(block => block.base + block.length <= size)
+  }
+
+  expect @memory.core == core and @memory.blocks() == blocks
   none
 }
 
@@ -395,6 +414,17 @@ test "a crowded memory agrees with the model as its window changes" {
   expect run.memory.traffic.slid > 0 and run.memory.traffic.forced_swaps > 0
 }
 
+test "a crowded memory agrees with the model as its size changes" {
+  var run = Run {}, rng = random.new(each(1..=4))
+  run.perform(:set_window(each(0, 5)))
+  for _ in 0..200 {
+    run.perform(:set_size(rng.below(capacity + 8)))
+    for _ in 0..8 { run.perform(crowded_step(edit rng, run)) }
+  }
+
+  expect run.memory.traffic.slid > 0 and run.memory.traffic.swapped_in > 0
+}
+
 // Sets up the memory in a drawing, with different bytes in each segment.
 fn run_from(drawing: Str) -> Run {
   var run = Run { memory: Memory.new(drawing.size) }, fillers = List<Segment>()
@@ -424,6 +454,15 @@ test "every growth in every memory of seven bytes agrees with the model" {
         run.perform(:resize(u8(choice), length))
       }
     }
+  }
+}
+
+test "every size up to seven for every memory of six bytes agrees with the model" {
+  size = each(-1..=7)
+  for drawing in all_drawings(6) {
+    var run = run_from(drawing)
+    run.perform(:set_size(size))
+    for choice, bytes in run.contents.values() { run.perform(:read(u8(choice), 0, bytes.size)) }
   }
 }
 
