@@ -1,4 +1,5 @@
-// Times ordinary accesses, and accesses that have to make room, in small and large memories.
+// Times ordinary accesses, and accesses that have to make room, in small and large memories. It
+// also times changes of size.
 
 import random
 import segments { Memory, Segment }
@@ -69,6 +70,18 @@ fn measure_window(window: Int, length: Size) {
   Console.print("  room for {length} bytes under window {window}: {(spent / rounds).micros()} µs")
 }
 
+// Takes a full memory through these sizes in turn.
+fn measure_sizes(capacity: Size, sizes: [Int]) {
+  var memory = Memory.new(capacity), rng = random.new(1)
+  _ = populate(edit memory, edit rng, capacity)
+  Console.print("{capacity >> 20} MiB, full, with {memory.blocks().size} segments present")
+  for size in sizes {
+    start = Clock.monotonic()
+    memory.set_size(size)
+    Console.print("  setting the size to {size}: {(Clock.monotonic() - start).micros()} µs")
+  }
+}
+
 fn main() {
   for capacity in [1 << 20, 16 << 20, 128 << 20] { measure(capacity) }
 
@@ -76,4 +89,6 @@ fn main() {
   for window in [0, 1000, Int.max_value()] {
     for length in [16, 1600, 800_000] { measure_window(window, length) }
   }
+
+  measure_sizes(100 << 20, [(100 << 20) - 1, 50 << 20, 100 << 20])
 }
