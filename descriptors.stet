@@ -42,6 +42,7 @@ pub type Table {
   entries: List<Descriptor> = [],
   vacant_slots: List<u32> = [],
 }
+  claim @entries.size <= 1 << 32
   claim every slot in @vacant_slots { slot < @entries.size and @entries[slot].state is :vacant }
   claim every entry in @entries {
     entry.state is not :vacant or (entry.locks == 0 and entry.last_use is none)
@@ -126,6 +127,13 @@ pub fn Table.working_set(self, window: Int) -> WorkingSet {
 
 // This looks at every descriptor, so that no other call has a longest length to keep up.
 pub fn Table.has_longer_than(self, size: Int) -> Bool {
+  claim result != @has_lengths_within(size)
+
+  prove every slot, entry in @entries {
+    entry.state is :vacant
+      or @find(Segment { slot: u32(slot), generation: entry.generation }) == entry
+  }
+
   @entries.any(entry => entry.state is not :vacant and entry.length > size)
 }
 
@@ -259,6 +267,12 @@ pub spec fn Table.has_only_used(self, earlier: Table, segment: Segment) -> Bool 
     and @entries
       == earlier.entries.with_item_at(segment.slot, Descriptor { ..was, last_use: @clock })
     and @vacant_slots == earlier.vacant_slots
+}
+
+pub spec fn Table.has_lengths_within(self, size: Int) -> Bool {
+  every segment: Segment {
+    if @find(segment) is some(found) { found.length <= size }
+  }
 }
 
 // Each segment that existed still does, and is as long as it was.

@@ -117,6 +117,8 @@ pub type Memory {
 }
   claim @core.size == @layout.capacity
   claim @window >= 0
+  // Any segment would fit if it had the memory to itself, so only a lock can shut one out.
+  claim @table.has_lengths_within(@core.size)
   // The map and the descriptors agree on which segments are present, and on their bases, lengths
   // and locks.
   claim agree(@table, @layout.blocks)
@@ -158,6 +160,7 @@ pub type Memory {
     lock,
   ] { @table.keeps_uses(old @table) }
   claim every method except [buffer, set_window] { @window == old @window }
+  claim every method except [buffer, set_size] { @core.size == old @core.size }
   // Whichever call brings a segment in, it uses the cheapest candidate plan.
   claim every pub method except [buffer] { @has_made_room_for_arrivals(old self) }
   // A call that faults changes nothing. A growth has a claim of its own for that.
@@ -310,6 +313,23 @@ pub fn Memory.set_window(edit self, window: Int) fails Fault {
 // would reach past the new end is swapped out, and if one of those is locked, the call faults
 // instead.
 pub fn Memory.set_size(edit self, size: Int) fails Fault {
+  claim if size < 0 or not (old @table).has_lengths_within(size) {
+    fails :bad_size
+  } else if (old self).has_lock_past(size) {
+    fails :locked
+  } else {
+    succeeds
+  }
+
+  claim if succeeds {
+    @core.size == size and every block in @blocks() { block.end() <= size }
+  }
+
+  claim if succeeds { @has_cut_off(old self, size) }
+  claim every at, byte in @core { byte == ((old @core).get(at) else 0) }
+  claim identical(@last_decision, old @last_decision)
+  claim if size == old @core.size { succeeds and identical(self, old self) }
+
   if size == @core.size { return }
   if size < 0 or @table.has_longer_than(size) { fail :bad_size }
 
