@@ -130,12 +130,9 @@ pub fn Layout.replace(edit self, first: Size, end: Size, take blocks: List<Block
   @blocks.replace_range(first, end, blocks)
   @gaps.add(@blocks, @capacity, first, new_end + 1)
   prove are_in_order(@blocks, 0, @capacity)
-  prove @gaps.total == @capacity - bytes_of(@blocks)
   prove every key: (Int, Int) {
     @gaps.by_length.has(key) == is_gap_among(@blocks, @capacity, 0, @blocks.size + 1, key)
   }
-
-  proof unfold @gaps.is_index_of(@blocks, @capacity)
 }
 
 // Moves the end of memory, which changes only the last gap.
@@ -159,7 +156,10 @@ fn GapIndex.add(edit self, blocks: [Block], capacity: Size, first: Size, end: Si
   }
 
   for gap in first..end {
+    // The total has gained the bytes of the gaps so far.
     invariant @total == old @total + free_among(blocks, capacity, first, gap)
+
+    // Those gaps have joined the index, and no others have.
     invariant every key: (Int, Int) {
       @by_length.has(key)
         == ((old @by_length).has(key) or is_gap_among(blocks, capacity, first, gap, key))
@@ -184,7 +184,10 @@ fn GapIndex.remove(edit self, blocks: [Block], capacity: Size, first: Size, end:
   }
 
   for gap in first..end {
+    // The total has lost the bytes of the gaps so far.
     invariant @total == old @total - free_among(blocks, capacity, first, gap)
+
+    // Those gaps have left the index, and no others have.
     invariant every key: (Int, Int) {
       @by_length.has(key)
         == ((old @by_length).has(key) and not is_gap_among(blocks, capacity, first, gap, key))

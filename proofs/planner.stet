@@ -166,8 +166,10 @@ proof fn best_slide_lies_between_gaps(
   require beats_groups_below(plan, layout, table, window, :slide, need, layout.blocks.size)
   claim lies_between_gaps(layout, plan)
 
-  // Either of these smaller groups would be cheaper, so neither can make the room.
+  // The group would be cheaper without its first block, so it can't make the room that way.
   prove not is_candidate(layout, table, window, :slide, plan.first + 1, plan.end, need)
+
+  // The same goes for its last.
   prove not is_candidate(layout, table, window, :slide, plan.first, plan.end - 1, need)
 }
 
