@@ -37,6 +37,7 @@ Add this folder to your project with `stet add DIR school/segments`.
 | `resize(segment, length)` | Shrinks or grows a segment. To grow, it pushes its neighbors away or moves itself |
 | `lock(segment)`, `buffer(transfer)`, `unlock(transfer)` | Holds a segment still while a device uses its physical bytes |
 | `swap_out(segment)`, `compact()` | Moves things by hand |
+| `set_size(size)`, `core.size` | Adds memory or takes it away at the top, and gives its size now |
 | `set_window(window)`, `window` | How many of the latest uses make up the working set. It starts at 0 |
 | `clock()`, `descriptor(segment)?.last_use` | The number of uses so far, and what it was at a segment's last use |
 | `working_set()` | Its `members`, most recently used first, and `bytes`, the total of their lengths |
@@ -63,6 +64,16 @@ A plan is a gap, one slide of neighbors or one swap of neighbors, and never a mi
 can be forced even though the members and the newcomer would all fit, and in a small memory most
 forced swaps may be of that kind. If b and d are the members in a full `aabbccdd`, a newcomer of 4
 bytes forces one of them out, though swapping out a and c and sliding b would have spared both.
+
+## Changing the memory's size
+
+`memory.set_size(size)` takes memory away from a running workload, or gives it back. Added bytes are
+free, and hold zeros. A segment that would reach past the new end is swapped out whole, even if it's
+in the working set, and comes back when it's next touched. Nothing slides.
+
+A size that's negative, or less than any undeleted segment's length, faults with `bad_size`. One that
+would cut off a locked segment faults with `locked`, so end that transfer first. As with `Memory.new`,
+a size that the host can't supply stops the program.
 
 ## The demo
 
@@ -98,6 +109,9 @@ descriptor, and takes about 4 ms for 100,000 members.
 Even if no bytes move, a segment that arrives, leaves or grows shifts the entries above it in the map,
 which takes 15 to 30 µs among 100,000.
 
+`set_size` looks at every descriptor, which takes under 1 ms among 100,000. Halving a full memory of
+100 MiB takes about 100 ms, and doubling it again about 6.
+
 ## What's proved
 
 These hold for every memory and every call that returns or faults. terms.stet defines the words that
@@ -108,7 +122,8 @@ the claims in segments.stet use.
 - **Deleted numbers.** Once a segment is deleted, its number never finds a descriptor again, so every
   access by it faults.
 - **The map.** The map and the descriptors agree on which segments are present, and on their bases,
-  lengths and locks. No two segments overlap, and none runs past the end of memory.
+  lengths and locks. No two segments overlap, and none runs past the end of memory. None, present or
+  absent, is longer than the memory.
 - **Locks.** A locked segment keeps its base and length, and stays present unless it's empty, until
   its last transfer ends. Its physical bytes change only when someone writes to it. No call even
   tries to move it. Only `lock` adds a lock, and only to the segment that it's given.
@@ -122,6 +137,11 @@ the claims in segments.stet use.
   nothing else, and faults just if the window is negative.
 - **The working set.** `working_set()` lists exactly the members, once each and most recent first,
   with the total of their lengths.
+- **The size.** Only `set_size` changes the memory's size, and then to exactly what was asked for.
+  Each segment that lies wholly below the new end stays where it was, the other present ones go out,
+  and none comes in. `traffic` counts their bytes as swapped out, and nothing else, and the last
+  decision stays. The physical bytes that remain are as they were, and added ones are zeros. The call
+  faults just in the two ways given above, and setting the same size changes nothing.
 - **Members are spared.** When a call brings a segment in or grows a present one, it swaps out no
   member if a gap, a slide of neighbors or a swap of neighbors that aren't members could have made the
   room. Otherwise it goes by the largest window under which one could, spares that window's members,
@@ -157,13 +177,14 @@ and unlocking it then releases someone else's lock.
 
 These are tested by examples, and against a plain model on random runs and on every growth in every
 memory of seven bytes. Under four windows above 0, the model also checks every arrival and growth in
-every memory of six bytes, each with a random order of use.
+every memory of six bytes, each with a random order of use. It checks each of those memories as its
+size is set to anything up to seven, too.
 
 - No call panics or runs forever.
 - `last_decision`'s method, `slide_cost`, `swap_cost` and `displaced`, and which plan or gap wins a
   tie.
-- How `traffic` is split between bytes slid and swapped out, the count of gaps, and that a call which
-  needs no room moves nothing and counts no forced swap.
+- The count of gaps. Except for `set_size`, how `traffic` is split between bytes slid and swapped
+  out, and that a call which needs no room moves nothing and counts no forced swap.
 - What `compact` moves and reports, and that it closes the gaps.
 - Which fault a bad number, a bad offset, a bad resize or a locked segment gets.
 
@@ -177,4 +198,5 @@ That a forced swap among 100,000 segments is quick is tested by tests/working_se
 limit on time.
 
 That a deleted or shortened segment gives its space in the backing store back to the host is tested
-by tests/footprint.tests, under a limit on memory.
+by tests/footprint.tests, under a limit on memory. So is that a memory that's made much smaller gives
+its space back.
