@@ -114,58 +114,61 @@ which takes 15 to 30 µs among 100,000.
 
 ## What's proved
 
-These hold for every memory and every call that returns or faults. terms.stet defines the words that
-the claims in segments.stet use.
+These hold for every memory and every call that returns or faults. That no call panics or runs
+forever is only tested. The claims are in segments.stet, and terms.stet defines their words.
 
 - **Bounds.** An access that reaches outside its segment faults. A segment's length changes only
   when it's resized.
-- **Deleted numbers.** Once a segment is deleted, its number never finds a descriptor again, so every
-  access by it faults.
-- **The map.** The map and the descriptors agree on which segments are present, and on their bases,
-  lengths and locks. No two segments overlap, and none runs past the end of memory. None, present or
-  absent, is longer than the memory.
-- **Locks.** A locked segment keeps its base and length, and stays present unless it's empty, until
-  its last transfer ends. Its physical bytes change only when someone writes to it. No call even
-  tries to move it. Only `lock` adds a lock, and only to the segment that it's given.
+- **Deleted numbers.** Once a segment is deleted, every access by its number faults, for good.
+- **The map.** `blocks()` and the descriptors agree on which segments are present, and on their
+  bases, lengths and locks. No two segments overlap, and none runs past the end of memory. None,
+  present or absent, is longer than the memory.
+- **Locks.** A locked segment stays where it is, at the same length, until it has been unlocked as
+  often as it was locked. Its physical bytes change only when someone writes to it. Only `lock` adds
+  a lock, and only to the segment that it's given. Another memory's transfer can release a lock too,
+  as the next section says.
 - **Transfers.** The transfer for a segment that isn't empty has that segment's base and length. A
   buffer holds exactly the bytes of its transfer's segment, which is locked.
 - **Contents.** A segment starts as zeros, and a read gives what was last written, however the
   segment has slid or been swapped since. A write changes no other byte of any segment. A resize
-  keeps the bytes that are still inside, and adds zeros. So nobody reads another segment's leftovers.
-- **The clock.** Each use adds 1 to the clock, and that becomes its segment's last use. Nothing else
-  changes either, and a new segment has no last use. Only `set_window` changes the window. It changes
-  nothing else, and faults just if the window is negative.
+  keeps the bytes that are still inside, and adds zeros. So no access reads another segment's
+  leftovers. That what a device writes through `buffer` is read back is only tested.
+- **The clock.** Each use adds 1 to the clock, and the new value is its segment's last use. Nothing
+  else changes the clock or a last use, and a new segment has no last use.
+- **The window.** Only `set_window` changes the window. It changes nothing else, and faults exactly
+  when the window is negative.
 - **The working set.** `working_set()` lists exactly the members, once each and most recent first,
   with the total of their lengths.
 - **The size.** Only `set_size` changes the memory's size, and then to exactly what was asked for.
   Each segment that lies wholly below the new end stays where it was, the other present ones go out,
   and none comes in. `traffic` counts their bytes as swapped out, and nothing else, and the last
-  decision stays. The physical bytes that remain are as they were, and added ones are zeros. The call
-  faults just in the two ways given above, and setting the same size changes nothing.
+  decision stays. The physical bytes that remain are as they were, and added ones are zeros. Setting
+  the same size changes nothing. The call faults exactly when the size is negative, is less than a
+  segment's length, or would cut off a locked segment.
 - **Members are spared.** When a call brings a segment in or grows a present one, it swaps out no
-  member if a gap, a slide of neighbors or a swap of neighbors that aren't members could have made the
-  room. Otherwise it goes by the largest window under which one could, spares that window's members,
-  and counts one forced swap. `last_decision.window` is the window that it went by.
-- **Fewest bytes.** No candidate under that window would have moved fewer bytes. The lengths of the
-  segments that left their bases add up to `last_decision.cost`, and `traffic`'s bytes slid and
-  swapped out together rise by exactly that. Except in a slide under a window above 0, the only other
-  segments that move are those in the way. With a window of 0, no other address that's clear of locks
-  would have moved fewer bytes, by any kind of plan.
-- **No needless refusal.** Whatever the window, an access inside a segment, a lock, or a resize of an
-  unlocked segment to a valid length succeeds, unless it needs room and every stretch that's long
-  enough has a locked byte. It then faults with `no_room`. A new memory has the size that was asked
-  for and no segments, and `create` accepts any valid length until all 2^32 slots for numbers are in
-  use or retired.
-- **Faults.** A call that faults changes nothing, whatever the fault. After a growth that finds no
-  room, the private index of gaps has the same gaps, but may store them differently.
-- **One lookup.** Each of the six accesses, inside a present segment, moves nothing, looks in the
-  descriptor table once, and doesn't ask the map for a block's position.
-- **Reports.** `gaps()` has the right total and largest gap. An arrival is counted once, along with
-  the bytes that it had in the backing store. `swap_out` moves no segment but its own, and the bytes
-  slid and swapped out together rise by its length if it was present.
+  member of the working set if a gap, one slide or one swap could have spared them all. Otherwise it
+  goes by the largest smaller window whose members can be spared, spares those, and counts one forced
+  swap. `last_decision.window` is the window that it went by.
+- **Fewest bytes.** No candidate under that window would have moved fewer bytes. With a window of 0,
+  nor would any other way of making the room that leaves locked segments alone. Only the segments in
+  the way are moved to make room, though a slide under a window above 0 may move others too.
+- **No needless refusal.** Whatever the window, an access inside a segment, a lock, and a resize of
+  an unlocked segment to a valid length all succeed. The one exception is when the call needs room,
+  and every stretch that's long enough has a locked byte. It then faults with `no_room`.
+- **New memories and segments.** A new memory has the size that was asked for, and no segments.
+  `create` accepts any valid length until the segment numbers are used up.
+- **Faults.** A call that faults changes nothing that a caller can see, whatever the fault.
+- **One lookup.** A `load`, `store`, `load_word`, `store_word`, `read` or `write` inside a present
+  segment moves nothing, and looks its descriptor up once. That its work doesn't grow with the number
+  of segments is only tested.
+- **Reports.** `gaps()` has the right total and largest gap. When room is made, `last_decision.cost`
+  is the total length of the segments that slid or went out, and `traffic`'s bytes slid and swapped
+  out together rise by that much. An arrival adds 1 to `arrivals`, and adds the bytes that the segment
+  had in the backing store to `swapped_in`. `swap_out` moves no segment but its own, and adds its
+  length to the bytes slid and swapped out if it was present.
 
-The proofs stop once `buffer` has lent a transfer's part of the core. That a device's writes there
-are read back is only tested.
+`traffic`'s totals are only partly proved. The rules above say what a call adds to them. That nothing
+else changes them is only tested.
 
 ## What's checked at run time
 
@@ -183,8 +186,11 @@ size is set to anything up to seven, too.
 - No call panics or runs forever.
 - `last_decision`'s method, `slide_cost`, `swap_cost` and `displaced`, and which plan or gap wins a
   tie.
-- The count of gaps. Except for `set_size`, how `traffic` is split between bytes slid and swapped
-  out, and that a call which needs no room moves nothing and counts no forced swap.
+- The count of gaps.
+- How `traffic` is split between bytes slid and swapped out, except for `set_size`.
+- That only an arrival changes `arrivals` and `swapped_in`.
+- That a call which needs no room leaves `last_decision` alone, and that unless it's `swap_out`,
+  `compact` or `set_size`, it moves nothing and leaves `traffic` alone too.
 - What `compact` moves and reports, and that it closes the gaps.
 - Which fault a bad number, a bad offset, a bad resize or a locked segment gets.
 
