@@ -1,0 +1,67 @@
+#!/bin/sh
+# Adds the package to a new project, as a user would, and checks which programs build there.
+set -eu
+
+package=$(pwd)
+project=$(mktemp -d)
+trap 'rm -rf "$project"' EXIT
+cd "$project"
+mkdir src
+cp "$package/package.stet" .
+stet add "$package" school/segments >log 2>&1 || { cat log; exit 1; }
+
+# Writes a program whose main has a memory with segments a and b, and then these lines.
+write_program() {
+  {
+    echo 'import school/segments { Memory }'
+    echo 'fn main() {'
+    echo '  var memory = Memory.new(8)'
+    echo '  (a, b) = (memory.create(2), memory.create(2))'
+    printf '  %s\n' "$@"
+    echo '}'
+  } >src/main.stet
+}
+
+status=0
+report() {
+  echo "This program should have $1:"
+  cat src/main.stet log
+  status=1
+}
+
+# refused CODE LINE...
+refused() {
+  code=$1
+  shift
+  write_program "$@"
+  if stet check >log 2>&1 || ! grep -q "^src/main.stet:.*error: $code:" log; then
+    report "been refused with $code"
+  fi
+}
+
+# prints OUTPUT LINE...
+prints() {
+  expected=$1
+  shift
+  write_program "$@"
+  if ! output=$(stet run src/main.stet 2>log) || [ "$output" != "$expected" ]; then
+    report "printed '$expected', and not '$output'"
+  fi
+}
+
+# A number can't be made up or altered.
+refused private-field '_ = memory.load(segments.Segment { slot: 0, generation: 0 }, 0)'
+refused private-field '_ = memory.load(segments.Segment { ..a, generation: a.generation + 1 }, 0)'
+refused private-field '_ = memory.load(segments.Segment { ..a, slot: b.slot }, 0)'
+refused private-field 'var c = copy a' 'c.generation += 1' '_ = memory.load(c, 0)'
+refused private-field 'var c = copy a' 'c.slot = b.slot' '_ = memory.load(c, 0)'
+
+# It can be copied, compared, printed and used as a key, and its parts can be read.
+prints '0.0 0.1 0 1 true false 2' \
+  'memory.delete(a)' \
+  'c = memory.create(4)' \
+  'same = a' \
+  'names = Map.of_pairs([(a, 1), (c, 2), (same, 3)])' \
+  'Console.print("{a} {c} {c.slot} {c.generation} {same == a} {c == a} {names.size}")'
+
+exit $status
