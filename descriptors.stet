@@ -5,8 +5,9 @@
 const last_generation: u32 = 0xffff_ffff
 
 // A segment's number. The slot says which descriptor to look at, and the generation counts the
-// segments that had that slot before. It prints as "slot.generation".
-pub data Segment { slot: u32, generation: u32 }
+// segments that had that slot before. It prints as "slot.generation". Only this module can make or
+// change one, so a caller has no number that it wasn't given.
+pub type Segment { pub readonly slot: u32, pub readonly generation: u32 }
 
 pub Segment is Shown {
   fn text(self) -> Text { "{@slot}.{@generation}" }
