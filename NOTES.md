@@ -19,6 +19,7 @@
 11. Once the size has been changed, the memory has exactly the size that I asked for, and no segment
     runs past its end.
 12. Changing the size leaves each segment that lies wholly below the new end where it was.
+13. A program that builds can't make up a number, or alter one.
 
 ## Other rules
 - A plan uses a gap, slides one group of neighbors together, or swaps one such group out. It never

@@ -50,6 +50,11 @@ A call that can't be done fails with a `Fault`, and changes nothing. Use a segme
 transfer only with the memory that it came from. Unlock each transfer, even if a later call faults,
 or its segment stays locked for good. NOTES.md has the finer rules.
 
+## Numbers
+
+A segment's number can be copied, compared with `==`, printed and used as a key, and its `slot` and
+`generation` can be read. A program that makes one up, or alters one, doesn't build.
+
 ## The working set
 
 Small, busy segments are the cheapest to swap out, so they thrash. After `memory.set_window(20)`,

@@ -66,7 +66,7 @@ pub type Table {
 
 pub fn Table.new() -> Table { Table {} }
 
-// This is the one lookup that an access makes. It's safe to call with a made-up number.
+// This is the one lookup that an access makes. It's safe to call with any number.
 pub inline fn Table.find(self, segment: Segment) -> Descriptor? {
   claim if result is some(found) {
     found == @entries[segment.slot] and found.generation == segment.generation

@@ -1,3 +1,6 @@
+// For the tests of other modules, which can't build a number.
+pub fn made_up(slot: u32) -> Segment { Segment { slot, generation: 0 } }
+
 fn Table.must_add(edit self, length: Size) -> Segment { @add(length) else panic("there are slots") }
 
 test "a segment starts absent, and is present once it's placed" {

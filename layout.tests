@@ -1,5 +1,6 @@
 import sim
 import tasks
+import ./descriptors { made_up }
 import ./drawings { layout_of }
 
 test "the best fit is the smallest gap that's large enough, and then the lowest" {
@@ -39,7 +40,7 @@ test "a memory that's full, or has no bytes, has no gaps" {
 
 test "a block can't be put on top of another, or past the end" {
   sim.allow_panics(1)
-  block = Block { segment: Segment { slot: 0, generation: 0 }, base: each(0, 2, 4, 5), length: 3 }
+  block = Block { segment: made_up(0), base: each(0, 2, 4, 5), length: 3 }
   expect tasks.isolated(() => {
     var layout = layout_of("..aaa..")
     layout.insert(block)

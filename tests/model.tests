@@ -4,6 +4,7 @@
 
 import random
 import segments { Block, Fault, Gaps, Memory, Segment, Transfer, WorkingSet }
+import ../descriptors { made_up }
 import ../drawings { all_drawings }
 import ./decisions { expected_decision }
 
@@ -45,7 +46,7 @@ type Run {
 
 fn Run.pick(self, choice: u8) -> Segment {
   pool = if choice % 8 == 7 { copy @deleted } else { @contents.keys() }
-  if pool.is_empty() { Segment { slot: 99, generation: 0 } } else { pool[Int(choice) % pool.size] }
+  if pool.is_empty() { made_up(99) } else { pool[Int(choice) % pool.size] }
 }
 
 fn Run.perform(edit self, step: Step) {
