@@ -64,4 +64,13 @@ prints '0.0 0.1 0 1 true false 2' \
   'names = Map.of_pairs([(a, 1), (c, 2), (same, 3)])' \
   'Console.print("{a} {c} {c.slot} {c.generation} {same == a} {c == a} {names.size}")'
 
+# A transfer can't be lost, on a path that faults or on one that returns.
+refused not-finished 'transfer = memory.lock(b)' '_ = memory.load(a, 2)' 'memory.unlock(transfer)'
+refused not-finished '_ = memory.lock(b)'
+refused not-finished 'transfer = memory.lock(b)' 'Console.print("{transfer.base}")'
+refused not-finished 'transfer = memory.lock(b)' 'if a == b { return }' 'memory.unlock(transfer)'
+refused not-finished 'transfers: List<segments.Transfer> = [memory.lock(b)]' \
+  'Console.print("{transfers.size}")'
+refused not-yours 'transfer = memory.lock(b)' 'segments.Transfer { .. } = take transfer'
+
 exit $status
