@@ -92,12 +92,13 @@ pub data Gaps { count: Int, total: Int, largest: Int }
 pub fn Gaps.stranded(self) -> Int { @total - @largest }
 
 // A lock on a segment, and the physical address that a device may use until it's passed to
-// `unlock`. It can't be copied, so one transfer can't release another's lock.
+// `unlock`. It can't be copied, so one transfer can't release another's lock. Nor can it be
+// dropped, even by a fault that passes up, since nothing else could release its own.
 pub unique type Transfer {
   pub readonly segment: Segment,
   pub readonly base: Size,
   pub readonly length: Size,
-}
+} must finish
   claim @length > 0 or @base == 0
 
 pub type Memory {
