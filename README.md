@@ -47,13 +47,32 @@ Add this folder to your project with `stet add DIR school/segments`.
 | `descriptor(segment)`, `blocks()`, `core` | Looks at a descriptor, the memory's map or its bytes, without touching anything |
 
 A call that can't be done fails with a `Fault`, and changes nothing. Use a segment number or a
-transfer only with the memory that it came from. Unlock each transfer, even if a later call faults,
-or its segment stays locked for good. NOTES.md has the finer rules.
+transfer only with the memory that it came from. NOTES.md has the finer rules.
 
 ## Numbers
 
 A segment's number can be copied, compared with `==`, printed and used as a key, and its `slot` and
 `generation` can be read. A program that makes one up, or alters one, doesn't build.
+
+## Transfers
+
+Each transfer has to be passed to `unlock`. A program that could lose one, on any path that returns
+or faults, doesn't build. So if a call in between can fault, end the transfer before passing that up:
+
+    fn fill_with_byte(edit memory: Memory, target: Segment, source: Segment, offset: Int) {
+      transfer = memory.lock(target)
+      byte = memory.load(source, offset) catch fault {
+        memory.unlock(transfer)
+        fail fault
+      }
+
+      memory.buffer(transfer).fill(byte)
+      memory.unlock(transfer)
+    }
+
+Several can be kept in a `List<Transfer>`, and ended in any order. `memory.unlock(transfers.remove(at))`
+ends one, and `for transfer in take transfers { memory.unlock(transfer) }` ends the rest. A list
+that's already empty is ended by `transfers.drop_empty()`. A panic ends no transfer.
 
 ## The working set
 

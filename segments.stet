@@ -524,8 +524,9 @@ pub fn Memory.unlock(edit self, take transfer: Transfer) {
     }
   }
 
-  @table.remove_lock(transfer.segment)
-  show_lock(edit @layout, @table, transfer.segment)
+  Transfer { segment, .. } = take transfer
+  @table.remove_lock(segment)
+  show_lock(edit @layout, @table, segment)
 }
 
 // Returns a transfer's bytes, to read or change in place. As a device would, it finds them by their

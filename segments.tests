@@ -109,6 +109,11 @@ fn Memory.named(self, letter: u8) -> Segment {
   block.segment
 }
 
+// A fault can't pass up while another transfer is open.
+fn Memory.must_lock(edit self, segment: Segment) -> Transfer {
+  @lock(segment) catch fault { panic("{fault}") }
+}
+
 test "neighbors slide together when a swap would be no cheaper" {
   var memory = memory_of("aaaa..b.c..dddd")
   expect memory.gaps() == Gaps { count: 3, total: 5, largest: 2 } and memory.gaps().stranded() == 3
@@ -173,7 +178,7 @@ test "a transfer's buffer stays put while the segments around it come and go" {
   var memory = memory_of("..a..bbb")
   a = memory.named('a')
   transfer = memory.lock(a)
-  _ = memory.holding("xxxx")
+  expect memory.holding("xxxx") succeeds
   expect memory.drawing() == "..axxxx."
 
   memory.buffer(transfer).copy_from("z")
@@ -184,8 +189,8 @@ test "a transfer's buffer stays put while the segments around it come and go" {
 test "a segment stays locked until its last transfer ends" {
   var memory = memory_of(".aa.")
   a = memory.named('a')
-  (first, second) = (memory.lock(a), memory.lock(a))
   waiting = memory.create(2)
+  (first, second) = (memory.must_lock(a), memory.must_lock(a))
 
   memory.unlock(first)
   expect memory.load(waiting, 0) fails :no_room
@@ -197,6 +202,13 @@ test "a segment stays locked until its last transfer ends" {
   expect memory.drawing() == "aa00"
 }
 
+// Leaves a lock with no transfer to end, by ending that in a copy.
+fn Memory.lock_for_good(edit self, segment: Segment) {
+  transfer = @must_lock(segment)
+  var spare = copy self
+  spare.unlock(transfer)
+}
+
 test "a transfer from another memory is refused if its segment differs there" {
   // Here the segment with the same number is unlocked, deleted, shorter or lower.
   (drawing, is_locked) = each(("baa.", false), ("b..c", false), ("ba..", true), (".aa.", true))
@@ -206,8 +218,13 @@ test "a transfer from another memory is refused if its segment differs there" {
     var home = memory_of("baa."), other = memory_of(drawing)
     transfer = home.lock(home.named('a'))
     other.compact()
-    if is_locked { _ = other.lock(transfer.segment) }
-    if is_unlocking { other.unlock(transfer) } else { _ = other.buffer(transfer) }
+    if is_locked { other.lock_for_good(transfer.segment) }
+    if is_unlocking {
+      other.unlock(transfer)
+    } else {
+      _ = other.buffer(transfer)
+      home.unlock(transfer)
+    }
   }) fails tasks.StopReport { .. }
 }
 
@@ -248,12 +265,13 @@ test resized {
 
 // Grows segment g with the capital letters locked, and describes the decision.
 fn weighed(drawing: Str, length: Int) -> Text {
-  var memory = memory_of(drawing)
+  var memory = memory_of(drawing), transfers = List<Transfer>()
   for letter in drawing.bytes {
-    if letter is 'A'..='Z' { _ = memory.lock(memory.named(letter)) }
+    if letter is 'A'..='Z' { transfers.push(memory.must_lock(memory.named(letter))) }
   }
 
-  memory.resize(memory.named('g'), length)
+  expect memory.resize(memory.named('g'), length) succeeds
+  for transfer in take transfers { memory.unlock(transfer) }
   made = memory.last_decision else panic("it has just grown")
   costs = [made.slide_cost, made.swap_cost].map(bytes => bytes.map(n => "{n}") else "none")
   "{made.method} for {made.cost} (slide {costs[0]}, swap {costs[1]})"
@@ -283,6 +301,7 @@ test "a growth that locks leave no room for changes nothing" {
   expect memory.resize(g, 4) fails :no_room
   expect memory.resize(transfer.segment, 2) fails :locked
   expect memory.drawing() == ".gga.." and memory.descriptor(g)?.length == 2
+  memory.unlock(transfer)
 }
 
 test "bytes that were cut off don't come back when a segment grows again" {

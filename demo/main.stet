@@ -77,7 +77,11 @@ fn tour() {
   transfer = lesson.memory.lock(c)
   lesson.show("c is locked for a transfer")
 
-  _ = lesson.add('h', 4)
+  _ = lesson.add('h', 4) catch fault {
+    lesson.memory.unlock(transfer)
+    fail fault
+  }
+
   lesson.show_decision("h needs 4")
 
   lesson.memory.unlock(transfer)

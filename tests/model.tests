@@ -83,6 +83,13 @@ fn Run.perform(edit self, step: Step) {
   @check_gaps()
 }
 
+fn Run.finish(take self) {
+  Run { memory, transfers, .. } = take self
+  var unlocked = take memory
+  for transfer in take transfers { unlocked.unlock(transfer) }
+  expect not unlocked.blocks().any(block => block.is_locked)
+}
+
 // Each step returns the segment that it used, and so should have made room for, if any.
 
 fn Run.create(edit self, length: Int) -> Segment? {
@@ -91,7 +98,7 @@ fn Run.create(edit self, length: Int) -> Segment? {
     return none
   }
 
-  segment = @memory.create(length)
+  segment = @memory.create(length) catch fault { panic("{fault}") }
   expect not @contents.has(segment) and not @deleted.has(segment)
   @contents[segment] = List.filled(length, u8(0))
   none
@@ -108,7 +115,7 @@ fn Run.delete(edit self, segment: Segment) -> Segment? {
     return none
   }
 
-  @memory.delete(segment)
+  expect @memory.delete(segment) succeeds
   _ = @contents.swap_remove(segment)
   _ = @stored.swap_remove(segment)
   @deleted.push(segment)
@@ -169,7 +176,7 @@ fn Run.swap_out(edit self, segment: Segment) -> Segment? {
     expect @memory.swap_out(segment) fails :locked
   } else {
     others = @memory.blocks().filter(block => block.segment != segment)
-    @memory.swap_out(segment)
+    expect @memory.swap_out(segment) succeeds
     expect @memory.blocks() == others
   }
 
@@ -193,11 +200,11 @@ fn Run.compact(edit self) -> Segment? {
 fn Run.lock(edit self, segment: Segment) -> Segment? {
   length = @contents.get(segment)?.size else 0
   if @access_fault(segment, 0, length) is some(fault) {
-    expect fault_of(() => { _ = @memory.lock(segment) }) == fault
+    expect fault_of(() => @memory.unlock(@memory.lock(segment))) == fault
     return none
   }
 
-  @transfers.push(@memory.lock(segment))
+  @transfers.push(@memory.lock(segment) catch fault { panic("{fault}") })
   if length > 0 { segment } else { none }
 }
 
@@ -215,7 +222,7 @@ fn Run.set_window(edit self, window: Int) -> Segment? {
   if window < 0 {
     expect @memory.set_window(window) fails :bad_window
   } else {
-    @memory.set_window(window)
+    expect @memory.set_window(window) succeeds
     @window = window
   }
 
@@ -229,7 +236,7 @@ fn Run.set_size(edit self, size: Int) -> Segment? {
   } else if @transfers.any(transfer => transfer.base + transfer.length > size) {
     expect @memory.set_size(size) fails :locked
   } else {
-    @memory.set_size(size)
+    expect @memory.set_size(size) succeeds
     core = List.filled_by(size, at => core.get(at) else 0)
     blocks.retain(block => block.base + block.length <= size)
   }
@@ -383,6 +390,7 @@ fn Run.check_gaps(self) {
 test "the memory agrees with the model" (steps: List<Step>) {
   var run = Run {}
   for step in steps { run.perform(step) }
+  run.finish()
 }
 
 // Generated steps seldom fill the memory and then break it up, so these keep about eight segments
@@ -403,6 +411,7 @@ test "a crowded memory agrees with the model" {
   var run = Run {}, rng = random.new(each(1..=8))
   for _ in 0..2_000 { run.perform(crowded_step(edit rng, run)) }
   expect run.memory.traffic.slid > 0 and run.memory.traffic.swapped_in > 0
+  run.finish()
 }
 
 test "a crowded memory agrees with the model as its window changes" {
@@ -413,6 +422,7 @@ test "a crowded memory agrees with the model as its window changes" {
   }
 
   expect run.memory.traffic.slid > 0 and run.memory.traffic.forced_swaps > 0
+  run.finish()
 }
 
 test "a crowded memory agrees with the model as its size changes" {
@@ -424,6 +434,7 @@ test "a crowded memory agrees with the model as its size changes" {
   }
 
   expect run.memory.traffic.slid > 0 and run.memory.traffic.swapped_in > 0
+  run.finish()
 }
 
 // Sets up the memory in a drawing, with different bytes in each segment.
@@ -448,13 +459,17 @@ fn run_from(drawing: Str) -> Run {
 // Some plans are rare in a random run, such as one that slides neighbors away on both sides.
 test "every growth in every memory of seven bytes agrees with the model" {
   for drawing in all_drawings(7) {
-    for choice, block in run_from(drawing).memory.blocks() {
+    start = run_from(drawing)
+    for choice, block in start.memory.blocks() {
       if block.is_locked { continue }
       for length in block.length + 1..=7 {
         var run = run_from(drawing)
         run.perform(:resize(u8(choice), length))
+        run.finish()
       }
     }
+
+    start.finish()
   }
 }
 
@@ -464,6 +479,7 @@ test "every size up to seven for every memory of six bytes agrees with the model
     var run = run_from(drawing)
     run.perform(:set_size(size))
     for choice, bytes in run.contents.values() { run.perform(:read(u8(choice), 0, bytes.size)) }
+    run.finish()
   }
 }
 
@@ -491,6 +507,9 @@ test "every arrival and growth in every memory of six bytes agrees with the mode
       if arrival.is_locked(grower) or arrival.contents[grower].size >= length { continue }
       var growth = used_run_from(drawing, window, edit rng)
       growth.perform(:resize(u8(choice), length))
+      growth.finish()
     }
+
+    arrival.finish()
   }
 }

@@ -130,7 +130,7 @@ test "a transfer below the new end carries on" {
   touch(edit memory, [a, b, c])
   transfer = memory.lock(b)
   memory.buffer(transfer)[0] = 1
-  memory.set_size(each(7, 1000))
+  expect memory.set_size(each(7, 1000)) succeeds
   memory.buffer(transfer)[2] = 3
   memory.unlock(transfer)
   expect base_of(memory, b) == 4
@@ -144,7 +144,7 @@ test "an empty segment's lock is in no size's way, wherever the segment once lay
   memory.delete(a)
   memory.resize(b, 0)
   transfer = memory.lock(b)
-  memory.set_size(0)
+  expect memory.set_size(0) succeeds
   expect memory.buffer(transfer).is_empty()
   memory.unlock(transfer)
 }

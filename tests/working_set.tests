@@ -165,8 +165,8 @@ test "locks come first" {
   var memory = memory_with(10, 100)
   (a, b, c) = (memory.create(5), memory.create(2), memory.create(3))
   (d, e) = (memory.create(2), memory.create(6))
-  _ = memory.lock(a)
-  touch(edit memory, [b, c, d])
+  transfer = memory.lock(a)
+  expect touch(edit memory, [b, c, d]) succeeds
 
   expect memory.last_decision == Decision {
     segment: d,
@@ -181,6 +181,7 @@ test "locks come first" {
   expect base_of(memory, d) == 5
   expect memory.load(e, 0) fails :no_room
   expect memory.clock() == 4 and memory.traffic.forced_swaps == 1 and last_use(memory, e) is none
+  memory.unlock(transfer)
 }
 
 test "a growth moves away from a busy neighbor" {
