@@ -1,15 +1,9 @@
 // Changing the memory's size, as a caller sees it.
 
 import segments { Gaps, Memory, Traffic, WorkingSet }
-import ./helpers { base_of, memory_with, touch }
+import ./helpers { base_of, expect_unchanged, memory_with, touch }
 
 fn one_gap(length: Int) -> Gaps { Gaps { count: 1, total: length, largest: length } }
-
-fn expect_unchanged(memory: Memory, before: Memory) {
-  expect memory.core == before.core and memory.blocks() == before.blocks()
-  expect memory.gaps() == before.gaps() and memory.traffic == before.traffic
-  expect memory.clock() == before.clock() and memory.last_decision == before.last_decision
-}
 
 test "more memory" {
   var memory = Memory.new(10)

@@ -1,0 +1,47 @@
+// Several memories, and copies of one, as a caller sees them.
+
+import segments { Memory }
+import sim
+import ./helpers { expect_number_refused, expect_transfer_refused, touch }
+
+test "another memory's number faults as a deleted one does" {
+  var first = Memory.new(16), second = Memory.new(16)
+  (a, x) = (first.create(8), second.create(8))
+  first.store(a, 0, 1)
+  second.store(x, 0, 2)
+  expect "{a} {x}" == "0.0 0.0"
+
+  expect_number_refused(edit first, x)
+  expect first.clock() == 1 and first.traffic.bytes_moved() == 0
+  expect first.load(a, 0) == 1 and second.load(x, 0) == 2
+  expect a != x and Set.of([a, x]).size == 2
+}
+
+test "another memory's transfer is refused, even if it has the same base and length" {
+  sim.allow_panics(2)
+  var first = Memory.new(8), second = Memory.new(8)
+  (a, b, x, y) = (first.create(4), first.create(4), second.create(4), second.create(4))
+  touch(edit first, [a, b])
+  touch(edit second, [x, y])
+  mine = first.lock(b)
+  theirs = second.lock(y) catch fault { panic("{fault}") }
+  expect (mine.base, mine.length, theirs.base, theirs.length) == (4, 4, 4, 4)
+  expect_transfer_refused(first, second, y)
+
+  first.unlock(mine)
+  second.unlock(theirs)
+  first.set_size(4)
+  expect first.traffic.swapped_out == 4
+}
+
+test "a snapshot takes its original's numbers, and has its own bytes" {
+  var memory = Memory.new(8)
+  a = memory.create(4)
+  memory.store(a, 0, 7)
+  var snapshot = copy memory
+  memory.store(a, 0, 8)
+  expect snapshot.load(a, 0) == 7 and memory.load(a, 0) == 8
+
+  memory.delete(a)
+  expect snapshot.load(a, 0) == 7
+}
