@@ -1,6 +1,7 @@
 // Shorthands for the tests that use the package as a caller does.
 
 import segments { Memory, Segment }
+import sim
 import tasks
 
 pub fn memory_with(capacity: Size, window: Int) -> Memory {
@@ -45,9 +46,10 @@ pub fn expect_number_refused(edit memory: Memory, segment: Segment) {
 fn lock_briefly(edit memory: Memory, segment: Segment) { memory.unlock(memory.lock(segment)) }
 
 // Locks a segment in a copy of `home`, and gives that transfer to both calls of `memory` that take
-// one. It needs two panics to be allowed.
+// one.
 pub fn expect_transfer_refused(memory: Memory, home: Memory, segment: Segment) {
   for is_unlocking in [true, false] {
+    sim.allow_panics(1)
     expect tasks.isolated(() => {
       var giver = copy home, taker = copy memory
       transfer = giver.lock(segment)

@@ -7,6 +7,7 @@ import segments { Block, Fault, Gaps, Memory, Segment, Transfer, WorkingSet }
 import ../descriptors { made_up }
 import ../drawings { all_drawings }
 import ./decisions { expected_decision }
+import ./helpers { expect_number_refused, expect_transfer_refused }
 
 const capacity = 24
 
@@ -435,6 +436,28 @@ test "a crowded memory agrees with the model as its size changes" {
 
   expect run.memory.traffic.slid > 0 and run.memory.traffic.swapped_in > 0
   run.finish()
+}
+
+// Twins are the hardest memories to tell apart, since their numbers, bases and locks all match.
+test "a memory refuses all of its twin's numbers and transfers" {
+  var run = Run {}, twin = Run {}, rng = random.new(each(1..=4)), refused_transfers = 0
+  for _ in 0..200 {
+    step = crowded_step(edit rng, run)
+    run.perform(step)
+    twin.perform(step)
+    for segment in twin.contents.keys() + twin.deleted {
+      expect_number_refused(edit run.memory, segment)
+    }
+
+    for transfer in twin.transfers {
+      expect_transfer_refused(run.memory, twin.memory, transfer.segment)
+      refused_transfers += 1
+    }
+  }
+
+  expect refused_transfers > 0
+  run.finish()
+  twin.finish()
 }
 
 // Sets up the memory in a drawing, with different bytes in each segment.

@@ -1,7 +1,6 @@
 // Several memories, and copies of one, as a caller sees them.
 
 import segments { Memory }
-import sim
 import ./helpers { expect_number_refused, expect_transfer_refused, touch }
 
 test "another memory's number faults as a deleted one does" {
@@ -18,7 +17,6 @@ test "another memory's number faults as a deleted one does" {
 }
 
 test "another memory's transfer is refused, even if it has the same base and length" {
-  sim.allow_panics(2)
   var first = Memory.new(8), second = Memory.new(8)
   (a, b, x, y) = (first.create(4), first.create(4), second.create(4), second.create(4))
   touch(edit first, [a, b])
