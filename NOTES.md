@@ -21,6 +21,7 @@
 12. Changing the size leaves each segment that lies wholly below the new end where it was.
 13. A program that builds can't make up a number, or alter one.
 14. A program that builds can't lose a transfer, on any path that returns or faults.
+15. A number or a transfer works only with the memory that gave it out, and that memory's copies.
 
 ## Other rules
 - A plan uses a gap, slides one group of neighbors together, or swaps one such group out. It never
@@ -53,8 +54,6 @@
 - A segment's length is from 0 to the size of the memory. An empty segment is never present.
 - An access of no bytes doesn't bring a segment in. It's allowed at the segment's end, but not past it.
 - A locked segment can't be deleted, resized or swapped out by hand. It can have several locks.
-- Using a transfer with its own memory is the caller's duty. Another memory's transfer is accepted if
-  it matches a locked segment.
 - If locked segments leave no stretch that's long enough, the call faults with `no_room`, and doesn't
   wait.
 - The backing store has no limit.

@@ -10,7 +10,14 @@ keeps the recently used segments, the working set, in memory.
 
 ## Using it
 
-Add this folder to your project with `stet add DIR school/segments`.
+Add this folder to your project with `stet add DIR school/segments`. Each new memory draws a random
+id, to tell its numbers from another's, so grant that below the package's line in package.stet. It
+reaches no file or network, and answers and printed numbers are the same in every run.
+
+    package school/segments sha384:…
+      may use Random.bytes
+
+Then:
 
     import school/segments { Memory }
 
@@ -46,8 +53,7 @@ Add this folder to your project with `stet add DIR school/segments`.
 | `last_decision` | How room was last found, the cost of the best slide and the best swap that were weighed, the `window` that it went by, and the other segments that it `displaced` |
 | `descriptor(segment)`, `blocks()`, `core` | Looks at a descriptor, the memory's map or its bytes, without touching anything |
 
-A call that can't be done fails with a `Fault`, and changes nothing. Use a segment number or a
-transfer only with the memory that it came from. NOTES.md has the finer rules.
+A call that can't be done fails with a `Fault`, and changes nothing. NOTES.md has the finer rules.
 
 ## Numbers
 
@@ -73,6 +79,13 @@ or faults, doesn't build. So if a call in between can fault, end the transfer be
 Several can be kept in a `List<Transfer>`, and ended in any order. `memory.unlock(transfers.remove(at))`
 ends one, and `for transfer in take transfers { memory.unlock(transfer) }` ends the rest. A list
 that's already empty is ended by `transfers.drop_empty()`. A panic ends no transfer.
+
+## Several memories, and copies
+
+A number or a transfer works only with the memory that gave it out, and that memory's copies. To a
+memory that was made separately, the number is like a deleted one: it has no descriptor, and faults
+with `no_such_segment`. The two memories' numbers are unequal, even if they print alike. Given the
+other's transfer, `buffer` and `unlock` panic.
 
 ## The working set
 
@@ -149,8 +162,8 @@ forever is only tested. The claims are in segments.stet, and terms.stet defines 
   present or absent, is longer than the memory.
 - **Locks.** A locked segment stays where it is, at the same length, until it has been unlocked as
   often as it was locked. Its physical bytes change only when someone writes to it. Only `lock` adds
-  a lock, and only to the segment that it's given. Another memory's transfer can release a lock too,
-  as the next section says.
+  a lock, and only to the segment that it's given. A copy's transfer can release a lock too, as
+  "Several memories, and copies" says.
 - **Transfers.** The transfer for a segment that isn't empty has that segment's base and length. A
   buffer holds exactly the bytes of its transfer's segment, which is locked.
 - **Contents.** A segment starts as zeros, and a read gives what was last written, however the
@@ -196,9 +209,8 @@ else changes them is only tested.
 
 ## What's checked at run time
 
-`unlock` and `buffer` panic unless the transfer matches a locked segment's number, base and length.
-A transfer from another memory, or from a copy of this one, isn't caught if it happens to match,
-and unlocking it then releases someone else's lock.
+`unlock` and `buffer` panic, before they change anything, unless the transfer matches a locked
+segment's number, base and length. Another memory's transfer never does, but a copy's may.
 
 ## What's only tested
 

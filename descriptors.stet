@@ -7,7 +7,15 @@ const last_generation: u32 = 0xffff_ffff
 // A segment's number. The slot says which descriptor to look at, and the generation counts the
 // segments that had that slot before. It prints as "slot.generation". Only this module can make or
 // change one, so a caller has no number that it wasn't given.
-pub type Segment { pub readonly slot: u32, pub readonly generation: u32 }
+pub type Segment {
+  pub readonly slot: u32,
+  pub readonly generation: u32,
+
+  // The id of the table that gave it out. That differs from run to run, so it's never shown.
+  table_id: u64,
+}
+
+Segment is Equal
 
 pub Segment is Shown {
   fn text(self) -> Text { "{@slot}.{@generation}" }
@@ -40,6 +48,9 @@ pub type Table {
   // The number of uses of all segments so far.
   pub readonly clock: Int = 0,
 
+  // Drawn at random, so that a table shares it only with its copies.
+  pub readonly id: u64,
+
   entries: List<Descriptor> = [],
   vacant_slots: List<u32> = [],
 }
@@ -59,12 +70,12 @@ pub type Table {
   claim @clock >= 0 and every entry in @entries {
     if entry.last_use is some(time) { 0 < time <= @clock }
   }
-  claim every method { @keeps_deleted(old self) }
+  claim every method { @id == old @id and @keeps_deleted(old self) }
   claim every method except [remove, set_length] { @keeps_lengths(old self) }
   claim every method except [remove_lock] { @keeps_locked(old self) }
   claim every method except [record_use] { @keeps_uses(old self) }
 
-pub fn Table.new() -> Table { Table {} }
+pub fn Table.new() -> Table { Table { id: Random.bytes(8).load_le64(0) } }
 
 // This is the one lookup that an access makes. It's safe to call with any number.
 pub inline fn Table.find(self, segment: Segment) -> Descriptor? {
@@ -72,6 +83,7 @@ pub inline fn Table.find(self, segment: Segment) -> Descriptor? {
     found == @entries[segment.slot] and found.generation == segment.generation
   }
 
+  if segment.table_id != @id { return none }
   entry = try @entries.get(segment.slot)
   if entry.generation == segment.generation and entry.state is not :vacant { entry } else { none }
 }
@@ -115,7 +127,7 @@ pub fn Table.working_set(self, window: Int) -> WorkingSet {
 
     invariant bytes == members.sum(member => @find(member)?.length else 0)
 
-    segment = Segment { slot: u32(slot), generation: entry.generation }
+    segment = Segment { slot: u32(slot), generation: entry.generation, table_id: @id }
     if @is_member(segment, window) {
       members.push(segment)
       bytes += entry.length
@@ -132,7 +144,7 @@ pub fn Table.has_longer_than(self, size: Int) -> Bool {
 
   prove every slot, entry in @entries {
     entry.state is :vacant
-      or @find(Segment { slot: u32(slot), generation: entry.generation }) == entry
+      or @find(Segment { slot: u32(slot), generation: entry.generation, table_id: @id }) == entry
   }
 
   @entries.any(entry => entry.state is not :vacant and entry.length > size)
@@ -146,7 +158,7 @@ pub fn Table.add(edit self, length: Size) -> Segment? {
   edit entry = @entries[slot]
   entry.length = length
   entry.state = :absent
-  Segment { slot, generation: entry.generation }
+  Segment { slot, generation: entry.generation, table_id: @id }
 }
 
 fn add_slot(edit entries: List<Descriptor>) -> u32? {
@@ -226,6 +238,9 @@ pub spec fn Table.is_used_up(self) -> Bool {
   }
 }
 
+// Whether a number came from this table, or from one that it shares its id with.
+pub spec fn Table.owns(self, segment: Segment) -> Bool { segment.table_id == @id }
+
 // Whether a number's slot has moved on to a later generation.
 pub spec fn Table.is_deleted(self, segment: Segment) -> Bool {
   segment.slot < @entries.size and segment.generation < @entries[segment.slot].generation
@@ -264,7 +279,8 @@ pub spec fn Table.keeps_uses(self, earlier: Table) -> Bool {
 // The clock has gone up by 1, that's the segment's last use, and nothing else has changed.
 pub spec fn Table.has_only_used(self, earlier: Table, segment: Segment) -> Bool {
   was = earlier.find(segment) else return false
-  @clock == earlier.clock + 1
+  @id == earlier.id
+    and @clock == earlier.clock + 1
     and @entries
       == earlier.entries.with_item_at(segment.slot, Descriptor { ..was, last_use: @clock })
     and @vacant_slots == earlier.vacant_slots

@@ -1,5 +1,5 @@
 // For the tests of other modules, which can't build a number.
-pub fn made_up(slot: u32) -> Segment { Segment { slot, generation: 0 } }
+pub fn made_up(slot: u32) -> Segment { Segment { slot, generation: 0, table_id: 0 } }
 
 fn Table.must_add(edit self, length: Size) -> Segment { @add(length) else panic("there are slots") }
 
@@ -22,14 +22,16 @@ test "a removed segment's number doesn't find the one that takes its slot" {
 
 test "a number that hasn't been given out finds nothing" {
   var descriptors = Table.new()
-  descriptors.remove(descriptors.must_add(10))
-  expect descriptors.find(Segment { slot: 0, generation: 1 }) is none
-  expect descriptors.find(Segment { slot: 1, generation: 0 }) is none
+  first = descriptors.must_add(10)
+  descriptors.remove(first)
+  expect descriptors.find(Segment { ..first, generation: 1 }) is none
+  expect descriptors.find(Segment { ..first, slot: 1 }) is none
 }
 
 // No generated test would get this far, so it starts just short of the limit.
 test "a slot is retired before its generation can wrap around" {
   var descriptors = Table {
+    id: 0,
     entries: [Descriptor { generation: last_generation - 1 }],
     vacant_slots: [0],
   }

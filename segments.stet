@@ -110,7 +110,7 @@ pub type Memory {
 
   pub readonly traffic: Traffic = Traffic {},
   pub readonly last_decision: Decision? = none,
-  table: Table = Table.new(),
+  table: Table,
   layout: Layout,
 
   // The backing store. It has the bytes of each absent segment that has ever been touched.
@@ -126,6 +126,7 @@ pub type Memory {
   claim are_locked_segments_present(@table)
   claim are_images_of_absent_segments(@table, @images)
   // These cover each method that's added later too. `buffer` only lends a part of the core.
+  claim every method except [buffer] { @table.id == old @table.id }
   claim every method except [buffer] { @table.keeps_deleted(old @table) }
   claim every method except [buffer, delete, resize, grow, shrink] {
     @table.keeps_lengths(old @table)
@@ -169,12 +170,13 @@ pub type Memory {
     if fails { identical(self, old self) }
   }
 
-pub fn Memory.new(capacity: Size) -> Memory {
+// Draws a random id, by which the memory and its copies tell their numbers from any other memory's.
+pub fn Memory.new(capacity: Size) -> Memory uses Random.bytes {
   claim result.core.size == capacity and result.traffic == Traffic {}
   claim result.clock() == 0 and result.window == 0
   claim every segment: Segment { result.descriptor(segment) is none }
 
-  Memory { core: List.filled(capacity, u8(0)), layout: Layout.new(capacity) }
+  Memory { core: List.filled(capacity, u8(0)), table: Table.new(), layout: Layout.new(capacity) }
 }
 
 // Makes a segment of zeros. It takes up no memory until it's first touched.
@@ -187,6 +189,7 @@ pub fn Memory.create(edit self, length: Int) -> Segment fails Fault {
   claim (fails :bad_length) == (length < 0 or length > @core.size)
   claim if fails and 0 <= length <= @core.size { fails :out_of_numbers and @table.is_used_up() }
   claim if succeeds { @descriptor(result) is some(new) and new.length == length }
+  claim if succeeds { @table.owns(result) }
   claim if succeeds {
     (old self).descriptor(result) is none and not (old @table).is_deleted(result)
   }
@@ -344,7 +347,7 @@ pub fn Memory.set_size(edit self, size: Int) fails Fault {
 
 // Returns a copy of a segment's descriptor, without touching the segment.
 pub inline fn Memory.descriptor(self, segment: Segment) -> Descriptor? {
-  claim if @table.is_deleted(segment) { result is none }
+  claim if @table.is_deleted(segment) or not @table.owns(segment) { result is none }
 
   @table.find(segment)
 }
@@ -540,13 +543,15 @@ pub fn Memory.buffer(self, transfer: Transfer) -> edit [u8] {
 // A function that lends a place can't have claims, so `buffer`'s are here.
 pub proof fn buffer_is_the_locked_segment(memory: Memory, transfer: Transfer) {
   require memory.is_held_for(transfer)
+  claim memory.table.owns(transfer.segment)
   claim memory.descriptor(transfer.segment) is some(held)
     and held.is_locked()
     and memory.buffer(transfer).size == held.length
   claim memory.holds(transfer.segment, 0, memory.buffer(transfer))
 }
 
-// This is false only for a transfer that came from another memory, or from a copy of this one.
+// This is false for any transfer from another memory. One from a copy of this memory passes if its
+// segment is locked at the same place here.
 fn Memory.is_held_for(self, transfer: Transfer) -> Bool {
   descriptor = @descriptor(transfer.segment) else return false
   descriptor.is_locked()

@@ -1,4 +1,3 @@
-import sim
 import tasks
 
 test "a segment starts as zeros, and takes up no memory until it's touched" {
@@ -200,32 +199,6 @@ test "a segment stays locked until its last transfer ends" {
   memory.unlock(second)
   expect memory.load(waiting, 0) == 0
   expect memory.drawing() == "aa00"
-}
-
-// Leaves a lock with no transfer to end, by ending that in a copy.
-fn Memory.lock_for_good(edit self, segment: Segment) {
-  transfer = @must_lock(segment)
-  var spare = copy self
-  spare.unlock(transfer)
-}
-
-test "a transfer from another memory is refused if its segment differs there" {
-  // Here the segment with the same number is unlocked, deleted, shorter or lower.
-  (drawing, is_locked) = each(("baa.", false), ("b..c", false), ("ba..", true), (".aa.", true))
-  is_unlocking = each(true, false)
-  sim.allow_panics(1)
-  expect tasks.isolated(() => {
-    var home = memory_of("baa."), other = memory_of(drawing)
-    transfer = home.lock(home.named('a'))
-    other.compact()
-    if is_locked { other.lock_for_good(transfer.segment) }
-    if is_unlocking {
-      other.unlock(transfer)
-    } else {
-      _ = other.buffer(transfer)
-      home.unlock(transfer)
-    }
-  }) fails tasks.StopReport { .. }
 }
 
 test "an empty segment can be locked, even in a memory with no room" {

@@ -9,6 +9,7 @@ cd "$project"
 mkdir src
 cp "$package/package.stet" .
 stet add "$package" school/segments >log 2>&1 || { cat log; exit 1; }
+echo '  may use Random.bytes' >>package.stet  # This is the one grant that README.md asks for.
 
 # Writes a program whose main has a memory with segments a and b, and then these lines.
 write_program() {
@@ -63,6 +64,11 @@ prints '0.0 0.1 0 1 true false 2' \
   'same = a' \
   'names = Map.of_pairs([(a, 1), (c, 2), (same, 3)])' \
   'Console.print("{a} {c} {c.slot} {c.generation} {same == a} {c == a} {names.size}")'
+
+# Nothing that's printed shows which memory a number is from, so every run prints the same.
+prints '[Block { segment: 1.0, base: 0, length: 2, is_locked: false }]' \
+  'memory.store(b, 0, 1)' \
+  'Console.print("{memory.blocks()}")'
 
 # A transfer can't be lost, on a path that faults or on one that returns.
 refused not-finished 'transfer = memory.lock(b)' '_ = memory.load(a, 2)' 'memory.unlock(transfer)'

@@ -31,7 +31,7 @@ type Step =
   | set_size(NewSize)
 
 type Run {
-  memory: Memory = Memory.new(capacity),
+  memory: Memory,
   contents: Map<Segment, List<u8>> = Map(),
   deleted: List<Segment> = [],
   transfers: List<Transfer> = [],
@@ -44,6 +44,8 @@ type Run {
   // The segment of each use so far, in order.
   history: List<Segment> = [],
 }
+
+fn Run.new(size: Size) -> Run { Run { memory: Memory.new(size) } }
 
 fn Run.pick(self, choice: u8) -> Segment {
   pool = if choice % 8 == 7 { copy @deleted } else { @contents.keys() }
@@ -389,7 +391,7 @@ fn Run.check_gaps(self) {
 }
 
 test "the memory agrees with the model" (steps: List<Step>) {
-  var run = Run {}
+  var run = Run.new(capacity)
   for step in steps { run.perform(step) }
   run.finish()
 }
@@ -409,14 +411,14 @@ fn crowded_step(edit rng: random.Rng, run: Run) -> Step {
 }
 
 test "a crowded memory agrees with the model" {
-  var run = Run {}, rng = random.new(each(1..=8))
+  var run = Run.new(capacity), rng = random.new(each(1..=8))
   for _ in 0..2_000 { run.perform(crowded_step(edit rng, run)) }
   expect run.memory.traffic.slid > 0 and run.memory.traffic.swapped_in > 0
   run.finish()
 }
 
 test "a crowded memory agrees with the model as its window changes" {
-  var run = Run {}, rng = random.new(each(1..=8))
+  var run = Run.new(capacity), rng = random.new(each(1..=8))
   for window in [3, 1, 8, 0, 2, Int.max_value(), 5, 20] {
     run.perform(:set_window(window))
     for _ in 0..250 { run.perform(crowded_step(edit rng, run)) }
@@ -427,7 +429,7 @@ test "a crowded memory agrees with the model as its window changes" {
 }
 
 test "a crowded memory agrees with the model as its size changes" {
-  var run = Run {}, rng = random.new(each(1..=4))
+  var run = Run.new(capacity), rng = random.new(each(1..=4))
   run.perform(:set_window(each(0, 5)))
   for _ in 0..200 {
     run.perform(:set_size(rng.below(capacity + 8)))
@@ -440,7 +442,10 @@ test "a crowded memory agrees with the model as its size changes" {
 
 // Twins are the hardest memories to tell apart, since their numbers, bases and locks all match.
 test "a memory refuses all of its twin's numbers and transfers" {
-  var run = Run {}, twin = Run {}, rng = random.new(each(1..=4)), refused_transfers = 0
+  var run = Run.new(capacity)
+  var twin = Run.new(capacity)
+  var rng = random.new(each(1..=4))
+  var refused_transfers = 0
   for _ in 0..200 {
     step = crowded_step(edit rng, run)
     run.perform(step)
@@ -462,7 +467,7 @@ test "a memory refuses all of its twin's numbers and transfers" {
 
 // Sets up the memory in a drawing, with different bytes in each segment.
 fn run_from(drawing: Str) -> Run {
-  var run = Run { memory: Memory.new(drawing.size) }, fillers = List<Segment>()
+  var run = Run.new(drawing.size), fillers = List<Segment>()
   for letters in drawing.bytes.chunks_by(letter => letter) {
     _ = run.create(letters.size)
     segment = run.contents.keys().last() else panic("one was just made")

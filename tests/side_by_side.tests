@@ -43,3 +43,25 @@ test "a snapshot takes its original's numbers, and has its own bytes" {
   memory.delete(a)
   expect snapshot.load(a, 0) == 7
 }
+
+type Difference = unlocked | deleted | shorter | lower
+
+test "a copy's transfer is refused if its segment differs there" {
+  var home = Memory.new(4)
+  (below, a) = (home.create(1), home.create(2))
+  touch(edit home, [below, a])
+  home.delete(below)
+
+  var other = copy home
+  difference = each(Difference.all)
+  match difference {
+    :unlocked => {}
+    :deleted => other.delete(a)
+    :shorter => other.resize(a, 1)
+    :lower => other.compact()
+  }
+
+  held = if difference is :shorter | :lower { other.lock(a) } else { none }
+  expect_transfer_refused(other, home, a)
+  if take held is some(transfer) { other.unlock(transfer) }
+}
