@@ -87,6 +87,16 @@ memory that was made separately, the number is like a deleted one: it has no des
 with `no_such_segment`. The two memories' numbers are unequal, even if they print alike. Given the
 other's transfer, `buffer` and `unlock` panic.
 
+A copy counts as the same memory as its original, so a snapshot takes the same numbers. That has
+three limits:
+
+- A copy's transfer can release the original's lock, and the other way round, if the segment is locked
+  at the same base and length in both.
+- A copy that's taken during a transfer keeps the lock. There's only one transfer to end, so the
+  segment stays locked in whichever of the two doesn't get it.
+- Going back to a copy can give a number out again. One that was given out after the copy was taken,
+  even if it has been deleted since, may then open a new segment.
+
 ## The working set
 
 Small, busy segments are the cheapest to swap out, so they thrash. After `memory.set_window(20)`,

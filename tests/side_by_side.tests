@@ -65,3 +65,37 @@ test "a copy's transfer is refused if its segment differs there" {
   expect_transfer_refused(other, home, a)
   if take held is some(transfer) { other.unlock(transfer) }
 }
+
+// The rest are the limits of copies that README.md gives.
+
+test "a copy's transfer can release the original's lock" {
+  var memory = Memory.new(8)
+  a = memory.create(4)
+  var snapshot = copy memory
+  mine = memory.lock(a)
+  theirs = snapshot.lock(a) catch fault { panic("{fault}") }
+  memory.unlock(theirs)
+  expect memory.delete(a) succeeds
+  snapshot.unlock(mine)
+}
+
+test "a copy that's taken during a transfer keeps the lock" {
+  var memory = Memory.new(8)
+  a = memory.create(4)
+  transfer = memory.lock(a)
+  var snapshot = copy memory
+  memory.unlock(transfer)
+  expect snapshot.delete(a) fails :locked
+}
+
+test "going back to a copy can give a number out again" {
+  var memory = Memory.new(8)
+  snapshot = copy memory
+  a = memory.create(4)
+  memory.delete(a)
+
+  memory = snapshot
+  b = memory.create(4)
+  memory.store(b, 0, 7)
+  expect a == b and memory.load(a, 0) == 7
+}
