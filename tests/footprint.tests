@@ -67,11 +67,27 @@ test "a segment that's swapped out can be cut a byte at a time" {
 }
 
 test "a memory that's now small takes little of the host's memory" {
+  (first_size, cut) = (each(capacity, 0), each(capacity, 1024))
   expect tasks.isolated(limits: tasks.Limits { memory: host_limit }, () => {
     var memories = List<Memory>()
     for at in 0..64 {
-      memories.push(Memory.new(capacity))
-      memories[at].set_size(1)
+      memories.push(Memory.new(first_size))
+      edit memory = memories[at]
+      memory.set_size(capacity)
+      while memory.core.size > 1 { memory.set_size(max(memory.core.size - cut, 1)) }
+    }
+  }) succeeds
+}
+
+// If each of these changes copied the memory, they'd copy up to 320 GB.
+test "small changes back and forth are quick at any size, whatever size the memory had first" {
+  size = each(1..=16) << 20
+  first_size = each(0, size, 2 * size, 3 * size)
+  expect tasks.isolated(limits: tasks.Limits { cpu: :total(2s) }, () => {
+    var memory = Memory.new(first_size)
+    for _ in 0..10_000 {
+      memory.set_size(size + 1024)
+      memory.set_size(size - 1024)
     }
   }) succeeds
 }
