@@ -157,7 +157,9 @@ Even if no bytes move, a segment that arrives, leaves or grows shifts the entrie
 which takes 15 to 30 µs among 100,000.
 
 `set_size` looks at every descriptor, which takes under 1 ms among 100,000. Halving a full memory of
-100 MiB takes about 100 ms, and doubling it again about 6.
+100 MiB takes about 100 ms, and doubling it again about 6. Taking 1 KiB from a memory with few
+segments and giving it back takes under 1 µs at any size. A memory gives its spare space back to the
+host once it's down to half of the largest that it has been since it last did so.
 
 ## What's proved
 
@@ -251,4 +253,4 @@ limit on time.
 
 That a deleted or shortened segment gives its space in the backing store back to the host is tested
 by tests/footprint.tests, under a limit on memory. So is that a memory that's made much smaller gives
-its space back.
+its space back, and, under a limit on work, that small changes of size back and forth are quick.

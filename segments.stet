@@ -113,6 +113,9 @@ pub type Memory {
   table: Table,
   layout: Layout,
 
+  // The largest that the core has been since it last gave its spare space back to the host.
+  peak_size: Size,
+
   // The backing store. It has the bytes of each absent segment that has ever been touched.
   images: Map<Segment, List<u8>> = Map(),
 }
@@ -176,7 +179,12 @@ pub fn Memory.new(capacity: Size) -> Memory uses Random.bytes {
   claim result.clock() == 0 and result.window == 0
   claim every segment: Segment { result.descriptor(segment) is none }
 
-  Memory { core: List.filled(capacity, u8(0)), table: Table.new(), layout: Layout.new(capacity) }
+  Memory {
+    core: List.filled(capacity, u8(0)),
+    table: Table.new(),
+    layout: Layout.new(capacity),
+    peak_size: capacity,
+  }
 }
 
 // Makes a segment of zeros. It takes up no memory until it's first touched.
@@ -245,7 +253,7 @@ pub fn Memory.resize(edit self, segment: Segment, length: Int) fails Fault {
   if descriptor.is_locked() { fail :locked }
 
   if not descriptor.is_present() {
-    if edit @images.get(segment) is some(image) { cut_bytes(edit image, length) }
+    if edit @images.get(segment) is some(image) { cut_image(edit image, length) }
     @table.set_length(segment, length)
   } else if length > descriptor.length {
     @grow(@layout.position_of(descriptor.base), length)
@@ -258,11 +266,12 @@ pub fn Memory.resize(edit self, segment: Segment, length: Int) fails Fault {
 }
 
 // Drops the bytes past `length`. Giving their space back to the host copies the rest, so that waits
-// until the size falls below a power of two. An image then holds less than twice its size.
-fn cut_bytes(edit bytes: List<u8>, length: Size) {
-  was = bytes.size
-  bytes.truncate(length)
-  if bytes.size.bit_width() < was.bit_width() { bytes.shrink_to_fit() }
+// until the size falls below a power of two. An image then holds less than twice its size. It never
+// grows, so it passes each power only once.
+fn cut_image(edit image: List<u8>, length: Size) {
+  was = image.size
+  image.truncate(length)
+  if image.size.bit_width() < was.bit_width() { image.shrink_to_fit() }
 }
 
 // Sends a segment to the backing store now, if it's present. It comes back when it's next touched.
@@ -341,8 +350,16 @@ pub fn Memory.set_size(edit self, size: Int) fails Fault {
   if @layout.blocks[first..].any(block => block.is_locked) { fail :locked }
 
   @swap_out_group(first, @layout.blocks.size)
-  if size < @core.size { cut_bytes(edit @core, size) } else { @core.grow_to(size, 0) }
+  if size < @core.size { @core.truncate(size) } else { @core.grow_to(size, 0) }
   @layout.set_capacity(size)
+
+  // Giving space back copies the core, so that waits until half of it has gone. If it happened at
+  // fixed sizes, a small change back and forth across one would copy the core every time.
+  @peak_size = max(@peak_size, size)
+  if size <= @peak_size / 2 {
+    @core.shrink_to_fit()
+    @peak_size = size
+  }
 }
 
 // Returns a copy of a segment's descriptor, without touching the segment.

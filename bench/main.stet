@@ -82,6 +82,18 @@ fn measure_sizes(capacity: Size, sizes: [Int]) {
   }
 }
 
+// Takes 1 KiB away from an empty memory, and gives it back.
+fn measure_back_and_forth(capacity: Size) {
+  var memory = Memory.new(capacity)
+  (rounds, start) = (1_000, Clock.monotonic())
+  for _ in 0..rounds {
+    memory.set_size(capacity - 1024)
+    memory.set_size(capacity)
+  }
+
+  Console.print("{capacity >> 20} MiB, 1 KiB less and back: {time_each(rounds, start)}")
+}
+
 fn main() {
   for capacity in [1 << 20, 16 << 20, 128 << 20] { measure(capacity) }
 
@@ -91,4 +103,5 @@ fn main() {
   }
 
   measure_sizes(100 << 20, [(100 << 20) - 1, 50 << 20, 100 << 20])
+  for mebibytes in [16, 63, 64, 65] { measure_back_and_forth(mebibytes << 20) }
 }
