@@ -122,6 +122,17 @@ A size that's negative, or less than any undeleted segment's length, faults with
 would cut off a locked segment faults with `locked`, so end that transfer first. As with `Memory.new`,
 a size that the host can't supply stops the program.
 
+**Giving memory back needn't end the thrashing.** Under a window of 0, two small segments can swap
+each other out for ever in a memory that would hold everything. In a memory of 10, touch a, b, c and
+d in turn, whose lengths are 3, 3, 2 and 2. Set the size to 6 for one such round, and then back to 10.
+The memory settles at `dd.bbbaaa.`, and c and d swap each other out in every round, because that
+moves 2 bytes and the slide that would end it moves 6. From there, two things end it:
+
+- Call `compact()` once.
+- Set a window that keeps all four in the working set, such as `set_window(10)`.
+
+Either way 6 bytes slide, c comes in, and nothing moves after that.
+
 ## The demo
 
 `stet build demo/main.stet -o tmp/demo && tmp/demo` draws a small memory after each step, and then

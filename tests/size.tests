@@ -71,6 +71,29 @@ test "thrashing, and its end" {
   expect memory.traffic.forced_swaps == 2 and memory.traffic.bytes_moved() == 24
 }
 
+// This follows from the rule of fewest bytes, and README.md warns of it.
+test "thrashing that giving the memory back doesn't end, and the two ways to end it" {
+  var memory = Memory.new(10)
+  (a, b, c, d) = (memory.create(3), memory.create(3), memory.create(2), memory.create(2))
+  round = [a, b, c, d]
+  for size in [10, 6, 10, 10] {
+    memory.set_size(size)
+    touch(edit memory, round)
+  }
+
+  expect round.map(segment => base_of(memory, segment)) == [6, 3, none, 0]
+  expect memory.traffic.arrivals == 11
+
+  remedy = each("none", "compact", "window")
+  if remedy == "compact" { memory.compact() }
+  if remedy == "window" { memory.set_window(10) }
+  for rounds in 1..=20 {
+    touch(edit memory, round)
+    expect (memory.traffic.arrivals, memory.traffic.slid)
+      == if remedy == "none" { (11 + 2 * rounds, 0) } else { (12, 6) }
+  }
+}
+
 test "a size can't be negative, or less than an undeleted segment's length" {
   var memory = Memory.new(10)
   (a, b) = (memory.create(2), memory.create(6))
