@@ -1,9 +1,7 @@
 # Notes
 
 ## Open questions about the spec
-- What should a smaller size do to a locked segment that would reach past the new end? The ticket
-  swaps out every such segment, and doesn't mention locks, but rule 3 keeps a locked one where it is.
-  For now the call faults with `locked`, and works once the segment is unlocked.
+None.
 
 ## Rules that must always hold
 1. An offset outside my segment always faults, and touches nothing.
@@ -22,6 +20,8 @@
 13. A program that builds can't make up a number, or alter one.
 14. A program that builds can't lose a transfer, on any path that returns or faults.
 15. A number or a transfer works only with the memory that gave it out, and that memory's copies.
+16. A size that would cut off a locked segment faults with `locked`, unless it's a bad size, which
+    comes first.
 
 ## Other rules
 - A plan uses a gap, slides one group of neighbors together, or swaps one such group out. It never

@@ -119,8 +119,8 @@ free, and hold zeros. A segment that would reach past the new end is swapped out
 in the working set, and comes back when it's next touched. Nothing slides.
 
 A size that's negative, or less than any undeleted segment's length, faults with `bad_size`. One that
-would cut off a locked segment faults with `locked`, so end that transfer first. As with `Memory.new`,
-a size that the host can't supply stops the program.
+would cut off a locked segment faults with `locked`, so end that transfer first. A size that's both
+faults with `bad_size`. As with `Memory.new`, a size that the host can't supply stops the program.
 
 **Giving memory back needn't end the thrashing.** Under a window of 0, two small segments can swap
 each other out for ever in a memory that would hold everything. In a memory of 10, touch a, b, c and
