@@ -371,8 +371,11 @@ fn widest_window(layout: Layout, table: Table, need: Size) -> Int? {
 
       spec found = if ages[at] > widest { (first, last + 1) } else { found }
       widest = max(widest, ages[at])
+      spec listed = youngest
+      spec group_start = first
       first = at + 1
       youngest.pop_front()
+      proof popping_lists_youngest(listed, youngest, ages, group_start, last + 1)
     }
   }
 

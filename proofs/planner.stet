@@ -214,6 +214,22 @@ proof fn pushing_lists_youngest(
   claim lists_youngest(youngest, ages, first, last + 1)
 }
 
+proof fn popping_lists_youngest(
+  listed: Deque<Size>,
+  youngest: Deque<Size>,
+  ages: [Int],
+  first: Int,
+  end: Int,
+) {
+  require listed.size == youngest.size + 1, lists_youngest(listed, ages, first, end)
+  require every k in 0..youngest.size { youngest[k] == listed[k + 1] }
+  claim lists_youngest(youngest, ages, listed[0] + 1, end)
+
+  prove every k in 0..youngest.size {
+    start_of(youngest, listed[0] + 1, k) == start_of(listed, first, k + 1)
+  }
+}
+
 // The group spans `need` bytes, and none of its blocks is younger than `age`.
 spec fn is_as_old_as(
   layout: Layout,
