@@ -179,7 +179,11 @@ forever is only tested. The claims are in segments.stet, and terms.stet defines 
 
 - **Bounds.** An access that reaches outside its segment faults. A segment's length changes only
   when it's resized.
-- **Deleted numbers.** Once a segment is deleted, every access by its number faults, for good.
+- **Deleted numbers.** Once a segment is deleted, every access by its number faults, for good, unless
+  the program goes back to an earlier copy.
+- **Other memories' numbers.** A memory's id never changes, and each number that it gives out carries
+  it. A number with any other id has no descriptor, and every call that's given one faults. That two
+  new memories draw different ids is only tested. The chance that they don't is 1 in 2^64.
 - **The map.** `blocks()` and the descriptors agree on which segments are present, and on their
   bases, lengths and locks. No two segments overlap, and none runs past the end of memory. None,
   present or absent, is longer than the memory.
@@ -230,6 +234,12 @@ forever is only tested. The claims are in segments.stet, and terms.stet defines 
 `traffic`'s totals are only partly proved. The rules above say what a call adds to them. That nothing
 else changes them is only tested.
 
+## What's checked when a program is built
+
+A number can't be made up or altered, and a transfer can't be made up, copied or lost. Their types
+rule that out, and test/callers.sh checks that programs which alter a number or lose a transfer are
+refused.
+
 ## What's checked at run time
 
 `unlock` and `buffer` panic, before they change anything, unless the transfer matches a locked
@@ -252,6 +262,9 @@ size is set to anything up to seven, too.
   `compact` or `set_size`, it moves nothing and leaves `traffic` alone too.
 - What `compact` moves and reports, and that it closes the gaps.
 - Which fault a bad number, a bad offset, a bad resize or a locked segment gets.
+
+That a memory refuses another's numbers with `no_such_segment`, and its transfers with a panic, is
+tested on random runs of two memories that get the same calls.
 
 `bytes_moved()` and `stranded()`, which are worked out from those figures, are tested by examples.
 
