@@ -224,10 +224,6 @@ proof fn popping_lists_youngest(
   require listed.size == youngest.size + 1, lists_youngest(listed, ages, first, end)
   require every k in 0..youngest.size { youngest[k] == listed[k + 1] }
   claim lists_youngest(youngest, ages, listed[0] + 1, end)
-
-  prove every k in 0..youngest.size {
-    start_of(youngest, listed[0] + 1, k) == start_of(listed, first, k + 1)
-  }
 }
 
 // The group spans `need` bytes, and none of its blocks is younger than `age`.
