@@ -85,7 +85,8 @@ that's already empty is ended by `transfers.drop_empty()`. A panic ends no trans
 A number or a transfer works only with the memory that gave it out, and that memory's copies. To a
 memory that was made separately, the number is like a deleted one: it has no descriptor, and faults
 with `no_such_segment`. The two memories' numbers are unequal, even if they print alike. Given the
-other's transfer, `buffer` and `unlock` panic.
+other's transfer, `buffer` and `unlock` panic. All this rests on the memories' random ids, so a test
+that makes each under its own fake `Random` has to give those different seeds.
 
 A copy counts as the same memory as its original, so a snapshot takes the same numbers. That has
 three limits:
