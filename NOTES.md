@@ -5,8 +5,11 @@ None.
 
 ## Rules that must always hold
 1. An offset outside my segment always faults, and touches nothing.
-2. Once I delete a segment, its number never opens anything again.
-3. A segment that I've locked for a transfer stays where it is until I unlock it.
+2. A number opens only the segment that it was given out for, and nothing once I delete that. A
+   program that builds can't make one up or alter one. A number or a transfer works only with the
+   memory that gave it out, and that memory's copies, whose limits are in README.md.
+3. A segment that I've locked for a transfer stays where it is until I unlock it. So a size that would
+   cut it off faults with `locked`, unless it's a bad size, which comes first.
 4. Of the candidate plans for making room, the one that moves the fewest bytes is used.
 5. I read back what I wrote, however my segment has moved, and never see another segment's bytes.
 6. An ordinary access costs one table lookup, and moves nothing.
@@ -14,14 +17,9 @@ None.
 8. A call that faults changes nothing.
 9. Making room never swaps out a segment in my working set if any plan could have spared them all.
 10. Whatever the window, I'm refused room only when locks leave no stretch that's long enough.
-11. Once the size has been changed, the memory has exactly the size that I asked for, and no segment
-    runs past its end.
-12. Changing the size leaves each segment that lies wholly below the new end where it was.
-13. A program that builds can't make up a number, or alter one.
-14. A program that builds can't lose a transfer, on any path that returns or faults.
-15. A number or a transfer works only with the memory that gave it out, and that memory's copies.
-16. A size that would cut off a locked segment faults with `locked`, unless it's a bad size, which
-    comes first.
+11. Once the size has been changed, the memory has exactly the size that I asked for. No segment runs
+    past its end, and each that lay wholly below the new end is where it was.
+12. A program that builds can't lose a transfer, on any path that returns or faults.
 
 ## Other rules
 - A plan uses a gap, slides one group of neighbors together, or swaps one such group out. It never
