@@ -308,6 +308,22 @@ test "a segment that's swapped out by hand comes back when it's touched" {
   expect memory.load(a, 1) == 'a' and memory.drawing() == "aa..b"
 }
 
+test "only the bytes that were stored count as swapped in" {
+  var memory = Memory.new(8)
+  a = memory.create(4)
+  memory.write(a, 0, [1, 2, 3, 4])
+  memory.swap_out(a)
+  memory.resize(a, 6)
+  expect memory.read(a, 0, 6) == [1, 2, 3, 4, 0, 0]
+  expect memory.traffic == Traffic { arrivals: 2, swapped_out: 4, swapped_in: 4 }
+
+  memory.swap_out(a)
+  memory.resize(a, 1)
+  memory.resize(a, 5)
+  expect memory.read(a, 0, 5) == [1, 0, 0, 0, 0]
+  expect memory.traffic == Traffic { arrivals: 3, swapped_out: 10, swapped_in: 5 }
+}
+
 // test/access_work.sh measures this. It makes each kind of access to the middle one of some present
 // segments, which have gaps between them.
 fn access_among(count: Size, length: Size, window: Int, rounds: Size) -> Int {

@@ -43,7 +43,7 @@ pub fn expect_number_refused(edit memory: Memory, segment: Segment) {
   expect_unchanged(memory, before)
 }
 
-fn lock_briefly(edit memory: Memory, segment: Segment) { memory.unlock(memory.lock(segment)) }
+pub fn lock_briefly(edit memory: Memory, segment: Segment) { memory.unlock(memory.lock(segment)) }
 
 // Locks a segment in a copy of `home`, and gives that transfer to both calls of `memory` that take
 // one.

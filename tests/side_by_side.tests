@@ -1,7 +1,7 @@
 // Several memories, and copies of one, as a caller sees them.
 
-import segments { Memory }
-import ./helpers { expect_number_refused, expect_transfer_refused, touch }
+import segments { Memory, Traffic }
+import ./helpers { base_of, expect_number_refused, expect_transfer_refused, memory_with, touch }
 
 test "another memory's number faults as a deleted one does" {
   var first = Memory.new(16), second = Memory.new(16)
@@ -42,6 +42,22 @@ test "a snapshot takes its original's numbers, and has its own bytes" {
 
   memory.delete(a)
   expect snapshot.load(a, 0) == 7
+}
+
+test "a copy goes its own way" {
+  var memory = memory_with(8, 5)
+  (a, b) = (memory.create(4), memory.create(4))
+  touch(edit memory, [a, b])
+  var smaller = copy memory
+  smaller.set_size(4)
+  touch(edit smaller, [b])
+
+  expect smaller.window == 5 and smaller.clock() == 3 and base_of(smaller, b) == 0
+  expect smaller.traffic == Traffic { arrivals: 3, swapped_out: 8, swapped_in: 4, forced_swaps: 1 }
+  expect smaller.last_decision?.window == 1
+
+  expect memory.core.size == 8 and memory.clock() == 2
+  expect base_of(memory, a) == 0 and base_of(memory, b) == 4 and memory.traffic.bytes_moved() == 0
 }
 
 type Difference = unlocked | deleted | shorter | lower

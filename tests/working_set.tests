@@ -1,6 +1,6 @@
 // The clock, the window and the working set, as a caller sees them.
 
-import segments { Decision, Memory, Segment, WorkingSet }
+import segments { Decision, Memory, Segment, Traffic, WorkingSet }
 import tasks
 import ./helpers { base_of, memory_with, touch }
 
@@ -203,6 +203,67 @@ test "a growth moves away from a busy neighbor" {
   expect memory.traffic.slid == 2 and memory.traffic.swapped_out == 4
   expect base_of(memory, a) == 3 and base_of(memory, b) == 2 and memory.clock() == 6
   expect memory.working_set() == WorkingSet { members: [a, b], bytes: 4 }
+}
+
+test "a growth slides members away on both sides" {
+  var memory = memory_with(6, 3)
+  (x, a, g) = (memory.create(1), memory.create(1), memory.create(2))
+  (b, y) = (memory.create(1), memory.create(1))
+  touch(edit memory, [x, a, g, b, y])
+  memory.delete(x)
+  memory.delete(y)
+  memory.store(a, 0, 5)
+  memory.write(g, 0, [6, 7])
+  memory.store(b, 0, 8)
+  memory.resize(g, 4)
+
+  expect memory.last_decision == Decision {
+    segment: g,
+    method: :slide,
+    cost: 4,
+    window: 3,
+    slide_cost: 4,
+    swap_cost: none,
+    displaced: [a, b],
+  }
+
+  expect memory.core == [5, 6, 7, 0, 0, 8] and memory.traffic.forced_swaps == 0
+}
+
+test "a growth forces a swap" {
+  var memory = memory_with(8, 100)
+  (a, b, c) = (memory.create(2), memory.create(3), memory.create(3))
+  touch(edit memory, [a, b, c, b])
+  memory.resize(a, 3)
+
+  expect memory.last_decision == Decision {
+    segment: a,
+    method: :swap_out,
+    cost: 5,
+    window: 1,
+    slide_cost: none,
+    swap_cost: 5,
+    displaced: [c],
+  }
+
+  expect base_of(memory, b) == 2 and base_of(memory, a) == 5
+  expect memory.traffic == Traffic { arrivals: 3, slid: 2, swapped_out: 3, forced_swaps: 1 }
+  expect memory.working_set() == WorkingSet { members: [a, b, c], bytes: 9 }
+}
+
+test "moving members by hand isn't a forced swap, a use or a decision" {
+  var memory = memory_with(8, 10)
+  (a, b, c) = (memory.create(2), memory.create(3), memory.create(1))
+  touch(edit memory, [a, b, c])
+  memory.swap_out(a)
+  memory.compact()
+  memory.compact()
+
+  expect base_of(memory, b) == 0 and base_of(memory, c) == 3
+  expect memory.traffic == Traffic { arrivals: 3, slid: 4, swapped_out: 2 }
+  expect memory.clock() == 3
+  expect memory.working_set() == WorkingSet { members: [c, b, a], bytes: 6 }
+  expect memory.last_decision is some(made) and made.segment == c and made.method is :fit
 }
 
 // A search that tried each window in turn, or looked through each group afresh, would take billions
