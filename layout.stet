@@ -11,24 +11,20 @@ pub fn Block.end(self) -> Int { @base + @length }
 
 // The blocks are in order of address, in one list that a planner can sweep. Gap number i lies just
 // below block i, and the last gap lies above the last block. A gap may be empty.
-pub type Layout {
-  pub readonly capacity: Size,
-  pub readonly blocks: List<Block> = [],
-  gaps: GapIndex,
-}
-  claim are_in_order(@blocks, 0, @capacity)
-  claim @gaps.is_index_of(@blocks, @capacity)
+pub type Layout { pub readonly size: Size, pub readonly blocks: List<Block> = [], gaps: GapIndex }
+  claim are_in_order(@blocks, 0, @size)
+  claim @gaps.is_index_of(@blocks, @size)
 
 // Has the (length, base) of each gap that isn't empty, so that a fit is found without a sweep.
 type GapIndex { by_length: SortedMap<(Int, Int), ()> = SortedMap.new(), total: Size = 0 }
   claim @by_length.is_valid()
 
-pub fn Layout.new(capacity: Size) -> Layout {
-  claim result.capacity == capacity and result.blocks.is_empty()
+pub fn Layout.new(size: Size) -> Layout {
+  claim result.size == size and result.blocks.is_empty()
 
   var gaps = GapIndex {}
-  gaps.add([], capacity, 0, 1)
-  Layout { capacity, gaps }
+  gaps.add([], size, 0, 1)
+  Layout { size, gaps }
 }
 
 fn start_of_gap(blocks: [Block], gap: Size) -> Int {
@@ -37,10 +33,10 @@ fn start_of_gap(blocks: [Block], gap: Size) -> Int {
   if gap == 0 { 0 } else { blocks[gap - 1].end() }
 }
 
-fn end_of_gap(blocks: [Block], capacity: Size, gap: Size) -> Int {
+fn end_of_gap(blocks: [Block], size: Size, gap: Size) -> Int {
   require gap <= blocks.size
 
-  if gap == blocks.size { capacity } else { blocks[gap].base }
+  if gap == blocks.size { size } else { blocks[gap].base }
 }
 
 pub fn Layout.gap_start(self, gap: Size) -> Int {
@@ -52,11 +48,11 @@ pub fn Layout.gap_start(self, gap: Size) -> Int {
 pub fn Layout.gap_end(self, gap: Size) -> Int {
   require gap <= @blocks.size
 
-  end_of_gap(@blocks, @capacity, gap)
+  end_of_gap(@blocks, @size, gap)
 }
 
 pub fn Layout.free(self) -> Size {
-  claim result == @capacity - bytes_of(@blocks)
+  claim result == @size - bytes_of(@blocks)
 
   @gaps.total
 }
@@ -89,7 +85,7 @@ pub fn Layout.best_fit(self, need: Size) -> Size? {
     every gap in 0..=@blocks.size { @gap_end(gap) - @gap_start(gap) < need }
   }
 
-  proof unfold @gaps.is_index_of(@blocks, @capacity)
+  proof unfold @gaps.is_index_of(@blocks, @size)
   proof every_gap_is_indexed(self)
   var large_enough = @gaps.by_length.iter().at_least((need, 0))
   entry = try large_enough.next()
@@ -124,48 +120,48 @@ pub fn Layout.replace(edit self, first: Size, end: Size, take blocks: List<Block
   claim every block in blocks { @blocks.has(block) }
   claim every i, block in old @blocks { first <= i < end or @blocks.has(block) }
 
-  proof unfold @gaps.is_index_of(@blocks, @capacity)
+  proof unfold @gaps.is_index_of(@blocks, @size)
   new_end = first + blocks.size
-  @gaps.remove(@blocks, @capacity, first, end + 1)
+  @gaps.remove(@blocks, @size, first, end + 1)
   @blocks.replace_range(first, end, blocks)
-  @gaps.add(@blocks, @capacity, first, new_end + 1)
-  prove are_in_order(@blocks, 0, @capacity)
+  @gaps.add(@blocks, @size, first, new_end + 1)
+  prove are_in_order(@blocks, 0, @size)
   prove every key: (Int, Int) {
-    @gaps.by_length.has(key) == is_gap_among(@blocks, @capacity, 0, @blocks.size + 1, key)
+    @gaps.by_length.has(key) == is_gap_among(@blocks, @size, 0, @blocks.size + 1, key)
   }
 }
 
 // Moves the end of memory, which changes only the last gap.
-pub fn Layout.set_capacity(edit self, capacity: Size) {
-  proved require every block in @blocks { block.end() <= capacity }
-  claim @capacity == capacity and @blocks == old @blocks
+pub fn Layout.set_size(edit self, size: Size) {
+  proved require every block in @blocks { block.end() <= size }
+  claim @size == size and @blocks == old @blocks
 
   last = @blocks.size
-  @gaps.remove(@blocks, @capacity, last, last + 1)
-  @capacity = capacity
-  @gaps.add(@blocks, @capacity, last, last + 1)
+  @gaps.remove(@blocks, @size, last, last + 1)
+  @size = size
+  @gaps.add(@blocks, @size, last, last + 1)
 }
 
 // Adds the gaps whose numbers are in first..end.
-fn GapIndex.add(edit self, blocks: [Block], capacity: Size, first: Size, end: Size) {
+fn GapIndex.add(edit self, blocks: [Block], size: Size, first: Size, end: Size) {
   proved require first < end <= blocks.size + 1
-  claim @total == old @total + free_among(blocks, capacity, first, end)
+  claim @total == old @total + free_among(blocks, size, first, end)
   claim every key: (Int, Int) {
     @by_length.has(key)
-      == ((old @by_length).has(key) or is_gap_among(blocks, capacity, first, end, key))
+      == ((old @by_length).has(key) or is_gap_among(blocks, size, first, end, key))
   }
 
   for gap in first..end {
     // The total has gained the bytes of the gaps so far.
-    invariant @total == old @total + free_among(blocks, capacity, first, gap)
+    invariant @total == old @total + free_among(blocks, size, first, gap)
 
     // Those gaps have joined the index, and no others have.
     invariant every key: (Int, Int) {
       @by_length.has(key)
-        == ((old @by_length).has(key) or is_gap_among(blocks, capacity, first, gap, key))
+        == ((old @by_length).has(key) or is_gap_among(blocks, size, first, gap, key))
     }
 
-    (length, base) = key_of(blocks, capacity, gap)
+    (length, base) = key_of(blocks, size, gap)
     if length < 0 {
       panic("two segments overlap, or one runs past the end of memory")
     }
@@ -175,35 +171,35 @@ fn GapIndex.add(edit self, blocks: [Block], capacity: Size, first: Size, end: Si
   }
 }
 
-fn GapIndex.remove(edit self, blocks: [Block], capacity: Size, first: Size, end: Size) {
+fn GapIndex.remove(edit self, blocks: [Block], size: Size, first: Size, end: Size) {
   proved require first < end <= blocks.size + 1
-  claim @total == old @total - free_among(blocks, capacity, first, end)
+  claim @total == old @total - free_among(blocks, size, first, end)
   claim every key: (Int, Int) {
     @by_length.has(key)
-      == ((old @by_length).has(key) and not is_gap_among(blocks, capacity, first, end, key))
+      == ((old @by_length).has(key) and not is_gap_among(blocks, size, first, end, key))
   }
 
   for gap in first..end {
     // The total has lost the bytes of the gaps so far.
-    invariant @total == old @total - free_among(blocks, capacity, first, gap)
+    invariant @total == old @total - free_among(blocks, size, first, gap)
 
     // Those gaps have left the index, and no others have.
     invariant every key: (Int, Int) {
       @by_length.has(key)
-        == ((old @by_length).has(key) and not is_gap_among(blocks, capacity, first, gap, key))
+        == ((old @by_length).has(key) and not is_gap_among(blocks, size, first, gap, key))
     }
 
-    (length, base) = key_of(blocks, capacity, gap)
+    (length, base) = key_of(blocks, size, gap)
     if length > 0 { _ = @by_length.remove((length, base)) }
     @total -= length
   }
 }
 
-fn key_of(blocks: [Block], capacity: Size, gap: Size) -> (Int, Int) {
+fn key_of(blocks: [Block], size: Size, gap: Size) -> (Int, Int) {
   require gap <= blocks.size
 
   base = start_of_gap(blocks, gap)
-  (end_of_gap(blocks, capacity, gap) - base, base)
+  (end_of_gap(blocks, size, gap) - base, base)
 }
 
 // The claims above are written in terms of these definitions, which are never compiled.
@@ -236,7 +232,7 @@ pub spec fn Layout.bytes_in_the_way(self, base: Int, length: Int) -> Int {
 }
 
 pub spec fn Layout.is_free(self, base: Int, length: Int) -> Bool {
-  0 <= base <= @capacity - length and every block in @blocks { not block.overlaps(base, length) }
+  0 <= base <= @size - length and every block in @blocks { not block.overlaps(base, length) }
 }
 
 pub spec fn Layout.has_lock_in(self, base: Int, length: Int) -> Bool {
@@ -244,39 +240,31 @@ pub spec fn Layout.has_lock_in(self, base: Int, length: Int) -> Bool {
 }
 
 // The index has each gap that isn't empty, and nothing else, and its total is the free memory.
-spec fn GapIndex.is_index_of(self, blocks: [Block], capacity: Size) -> Bool {
+spec fn GapIndex.is_index_of(self, blocks: [Block], size: Size) -> Bool {
   opaque
 
-  @total == capacity - bytes_of(blocks) and every key: (Int, Int) {
-    @by_length.has(key) == is_gap_among(blocks, capacity, 0, blocks.size + 1, key)
+  @total == size - bytes_of(blocks) and every key: (Int, Int) {
+    @by_length.has(key) == is_gap_among(blocks, size, 0, blocks.size + 1, key)
   }
 }
 
-spec fn is_gap_among(
-  blocks: [Block],
-  capacity: Size,
-  first: Size,
-  end: Int,
-  key: (Int, Int),
-) -> Bool {
+spec fn is_gap_among(blocks: [Block], size: Size, first: Size, end: Int, key: (Int, Int)) -> Bool {
   require end <= blocks.size + 1
 
-  key.0 > 0 and any gap in first..end { key_of(blocks, capacity, gap) == key }
+  key.0 > 0 and any gap in first..end { key_of(blocks, size, gap) == key }
 }
 
 // The total length of the gaps in first..end.
-spec fn free_among(blocks: [Block], capacity: Size, first: Size, end: Int) -> Int {
+spec fn free_among(blocks: [Block], size: Size, first: Size, end: Int) -> Int {
   require end <= blocks.size + 1
 
   if end <= first { return 0 }
-  end_of_gap(blocks, capacity, end - 1)
-    - start_of_gap(blocks, first)
-    - bytes_of(blocks[first..end - 1])
+  end_of_gap(blocks, size, end - 1) - start_of_gap(blocks, first) - bytes_of(blocks[first..end - 1])
 }
 
 proof fn every_gap_is_indexed(layout: Layout) {
   claim every gap in 0..=layout.blocks.size {
-    key = key_of(layout.blocks, layout.capacity, gap)
+    key = key_of(layout.blocks, layout.size, gap)
     key.0 == 0 or layout.gaps.by_length.has(key)
   }
 }

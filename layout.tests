@@ -22,13 +22,13 @@ test "removing a block joins the gaps on both sides of it" {
 
 test "moving the end of memory stretches, closes or opens the last gap" {
   var layout = layout_of("..aaa.")
-  layout.set_capacity(9)
+  layout.set_size(9)
   expect (layout.free(), layout.gap_count(), layout.largest_gap()) == (6, 2, 4)
   expect layout.best_fit(3) == 1
-  layout.set_capacity(5)
+  layout.set_size(5)
   expect (layout.free(), layout.gap_count(), layout.largest_gap()) == (2, 1, 2)
   expect layout.best_fit(3) is none
-  layout.set_capacity(6)
+  layout.set_size(6)
   expect (layout.free(), layout.gap_count(), layout.largest_gap()) == (3, 2, 2)
 }
 

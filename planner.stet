@@ -85,7 +85,7 @@ pub fn weigh(layout: Layout, table: Table, window: Int, need: Size) -> Candidate
 
     if candidates.cheapest() is none {
       best_groups_beat_every_stretch(layout, table, Candidates { window: 0 }, need)
-      prove every base in 0..=layout.capacity - need { layout.has_lock_in(base, need) } by {
+      prove every base in 0..=layout.size - need { layout.has_lock_in(base, need) } by {
         prove not could_make_room(layout, table, 0, base, need, need)
       }
     }
@@ -413,7 +413,7 @@ pub spec fn floor_of(layout: Layout, first: Int) -> Int {
 }
 
 pub spec fn ceiling_of(layout: Layout, end: Int) -> Int {
-  if layout.blocks.get(end) is some(above) { above.base } else { layout.capacity }
+  if layout.blocks.get(end) is some(above) { above.base } else { layout.size }
 }
 
 pub spec fn has_no_lock(layout: Layout, first: Int, end: Int) -> Bool {
@@ -485,7 +485,7 @@ pub spec fn could_make_room(
   need: Int,
 ) -> Bool {
   need <= span
-    and 0 <= base <= layout.capacity - span
+    and 0 <= base <= layout.size - span
     and not layout.has_lock_in(base, span)
     and (span - layout.bytes_in_the_way(base, span) >= need or every block in layout.blocks {
       not (block.overlaps(base, span) and table.is_in_working_set(block.segment, window))
@@ -502,7 +502,7 @@ pub spec fn goes_by_widest_window(
 ) -> Bool {
   0 <= candidates.window <= window
     and (if candidates.cheapest() is none {
-      every base in 0..=layout.capacity - need { layout.has_lock_in(base, need) }
+      every base in 0..=layout.size - need { layout.has_lock_in(base, need) }
     })
     and if candidates.window < window {
       every base: Size {

@@ -119,7 +119,7 @@ pub type Memory {
   // The backing store. It has the bytes of each absent segment that has ever been touched.
   images: Map<Segment, List<u8>> = Map(),
 }
-  claim @core.size == @layout.capacity
+  claim @core.size == @layout.size
   claim @window >= 0
   // Any segment would fit if it had the memory to itself, so only a lock can shut one out.
   claim @table.has_lengths_within(@core.size)
@@ -173,7 +173,8 @@ pub type Memory {
     if fails { identical(self, old self) }
   }
 
-// Draws a random id, by which the memory and its copies tell their numbers from any other memory's.
+// Makes a memory whose size is `capacity`, a name that's kept here because callers may use it as a
+// label. It draws a random id, by which it and its copies tell their numbers from any other's.
 pub fn Memory.new(capacity: Size) -> Memory uses Random.bytes {
   claim result.core.size == capacity and result.traffic == Traffic {}
   claim result.clock() == 0 and result.window == 0
@@ -351,7 +352,7 @@ pub fn Memory.set_size(edit self, size: Int) fails Fault {
 
   @swap_out_group(first, @layout.blocks.size)
   if size < @core.size { @core.truncate(size) } else { @core.grow_to(size, 0) }
-  @layout.set_capacity(size)
+  @layout.set_size(size)
 
   // Giving space back copies the core, so that waits until half of it has gone. If it happened at
   // fixed sizes, a small change back and forth across one would copy the core every time.
@@ -582,7 +583,7 @@ fn show_lock(edit map: Layout, table: Table, segment: Segment) {
     any block in map.blocks { block.base == now.base }
   }
 
-  claim map.capacity == old map.capacity and map.blocks.size == old map.blocks.size
+  claim map.size == old map.size and map.blocks.size == old map.blocks.size
   claim every i, was in old map.blocks {
     map.blocks[i]
       == if block_of(table, segment) is some(now) and now.base == was.base {

@@ -55,7 +55,7 @@ spec fn Memory.has_only_written(
 // private index then has the same gaps as before, but may store them differently.
 spec fn Memory.has_only_reindexed(self, earlier: Memory) -> Bool {
   @layout.blocks == earlier.layout.blocks
-    and @layout.capacity == earlier.layout.capacity
+    and @layout.size == earlier.layout.size
     and identical(self, Memory { ..earlier, layout: @layout })
 }
 

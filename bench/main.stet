@@ -24,10 +24,10 @@ fn time_each(count: Int, start: MonotonicTime) -> Text {
   "{(1e9 * (Clock.monotonic() - start).float_seconds() / F64(count)).to_fixed(1)} ns"
 }
 
-fn measure(capacity: Size) {
-  var memory = Memory.new(capacity), rng = random.new(1), start = Clock.monotonic()
-  var made = populate(edit memory, edit rng, capacity * 9 / 10)
-  Console.print("{capacity >> 20} MiB, with {made.size} segments present")
+fn measure(size: Size) {
+  var memory = Memory.new(size), rng = random.new(1), start = Clock.monotonic()
+  var made = populate(edit memory, edit rng, size * 9 / 10)
+  Console.print("{size >> 20} MiB, with {made.size} segments present")
   Console.print("  creating and fitting one: {time_each(made.size, start)}")
 
   addresses = List.filled_by(1000, _ => (made[rng.below(made.size)], rng.below(mean_length / 2)))
@@ -71,10 +71,10 @@ fn measure_window(window: Int, length: Size) {
 }
 
 // Takes a full memory through these sizes in turn.
-fn measure_sizes(capacity: Size, sizes: [Int]) {
-  var memory = Memory.new(capacity), rng = random.new(1)
-  _ = populate(edit memory, edit rng, capacity)
-  Console.print("{capacity >> 20} MiB, full, with {memory.blocks().size} segments present")
+fn measure_sizes(first_size: Size, sizes: [Int]) {
+  var memory = Memory.new(first_size), rng = random.new(1)
+  _ = populate(edit memory, edit rng, first_size)
+  Console.print("{first_size >> 20} MiB, full, with {memory.blocks().size} segments present")
   for size in sizes {
     start = Clock.monotonic()
     memory.set_size(size)
@@ -83,19 +83,19 @@ fn measure_sizes(capacity: Size, sizes: [Int]) {
 }
 
 // Takes 1 KiB away from an empty memory, and gives it back.
-fn measure_back_and_forth(capacity: Size) {
-  var memory = Memory.new(capacity)
+fn measure_back_and_forth(size: Size) {
+  var memory = Memory.new(size)
   (rounds, start) = (1_000, Clock.monotonic())
   for _ in 0..rounds {
-    memory.set_size(capacity - 1024)
-    memory.set_size(capacity)
+    memory.set_size(size - 1024)
+    memory.set_size(size)
   }
 
-  Console.print("{capacity >> 20} MiB, 1 KiB less and back: {time_each(rounds, start)}")
+  Console.print("{size >> 20} MiB, 1 KiB less and back: {time_each(rounds, start)}")
 }
 
 fn main() {
-  for capacity in [1 << 20, 16 << 20, 128 << 20] { measure(capacity) }
+  for size in [1 << 20, 16 << 20, 128 << 20] { measure(size) }
 
   Console.print("100,000 segments of 16 bytes")
   for window in [0, 1000, Int.max_value()] {

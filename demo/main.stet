@@ -100,9 +100,9 @@ fn tour() {
 }
 
 // Touches, resizes and replaces 64 segments at random. Together they're about 64 KiB long.
-fn workload(capacity: Size) {
+fn workload(size: Size) {
   steps = 20_000
-  var memory = Memory.new(capacity), rng = random.new(1), stranded = 0
+  var memory = Memory.new(size), rng = random.new(1), stranded = 0
   var live = List.filled_by(64, _ => memory.create(1 + rng.below(2048)))
   for _ in 0..steps {
     at = rng.below(live.size)
@@ -119,7 +119,7 @@ fn workload(capacity: Size) {
   }
 
   traffic = memory.traffic
-  show_row([capacity, traffic.slid, traffic.swapped_out, traffic.swapped_in, stranded / steps])
+  show_row([size, traffic.slid, traffic.swapped_out, traffic.swapped_in, stranded / steps])
 }
 
 // Nine touches in ten go to six small segments, which are also the cheapest to swap out.

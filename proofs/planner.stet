@@ -21,7 +21,7 @@ spec fn first_above(layout: Layout, address: Int) -> Int {
 
 // Whatever is in the way at an address is a group of neighbors, and swapping it out makes the room.
 proof fn a_group_is_in_the_way(layout: Layout, base: Size, need: Size) {
-  require need > 0, base + need <= layout.capacity
+  require need > 0, base + need <= layout.size
 
   spec first = first_above(layout, base)
   spec end = layout.position_of(base + need)
@@ -37,7 +37,7 @@ proof fn group_has_all_in_the_way(layout: Layout, plan: Plan, need: Size) {
   require need > 0, clears_room(layout, plan, need)
 
   spec bytes = bytes_in(layout, plan.first, plan.end)
-  claim 0 <= plan.base <= layout.capacity - need and not layout.has_lock_in(plan.base, need)
+  claim 0 <= plan.base <= layout.size - need and not layout.has_lock_in(plan.base, need)
   claim layout.bytes_in_the_way(plan.base, need) <= bytes
   claim if layout.bytes_in_the_way(plan.base, need) == bytes {
     moves_only_what_is_in_the_way(layout, plan, need)
@@ -116,7 +116,7 @@ proof fn a_slide_needs_free_bytes(layout: Layout, need: Size) {
 proof fn blocks_above_fit(layout: Layout, end: Int) {
   require 0 <= end <= layout.blocks.size
   decreases layout.blocks.size - end
-  claim ceiling_of(layout, end) + bytes_in(layout, end, layout.blocks.size) <= layout.capacity
+  claim ceiling_of(layout, end) + bytes_in(layout, end, layout.blocks.size) <= layout.size
 
   if end < layout.blocks.size { blocks_above_fit(layout, end + 1) }
 }

@@ -34,7 +34,7 @@ spec fn Memory.is_planned_on(self, others: Layout, segment: Segment) -> Bool {
           and @others_bytes_in(segment, base, span) == others.bytes_in_the_way(base, span)
       }
     }
-    and others.capacity == @layout.capacity
+    and others.size == @layout.size
     and every block in others.blocks { block.segment != segment and @layout.blocks.has(block) }
 }
 
@@ -45,7 +45,7 @@ proof fn cost_of_arriving(memory: Memory, segment: Segment) {
 
 proof fn cost_of_growing(memory: Memory, others: Layout, at: Size) {
   require at < memory.layout.blocks.size, others.blocks == memory.layout.blocks.without(at)
-  require others.capacity == memory.layout.capacity, not memory.layout.blocks[at].is_locked
+  require others.size == memory.layout.size, not memory.layout.blocks[at].is_locked
 
   spec grower = memory.layout.blocks[at]
   claim others.is_free(grower.base, grower.length)

@@ -50,6 +50,9 @@ prints() {
   fi
 }
 
+# The size goes by another name in this one label, which callers may have written.
+prints 4 'Console.print("{Memory.new(capacity: 4).core.size}")'
+
 # A number can't be made up or altered.
 refused private-field '_ = memory.load(segments.Segment { slot: 0, generation: 0 }, 0)'
 refused private-field '_ = memory.load(segments.Segment { ..a, generation: a.generation + 1 }, 0)'

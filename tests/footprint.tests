@@ -4,13 +4,13 @@
 import segments { Memory, Segment }
 import tasks
 
-const capacity = 128 << 10
+const full_size = 128 << 10
 
-// Together these segments would take 64 times the capacity, if they kept their first length.
+// Together these segments would take 64 times the memory's size, if they kept their first length.
 const segment_count = 64
-const host_limit = 16 * capacity
+const host_limit = 16 * full_size
 
-type Length = Int where 1 <= it <= capacity
+type Length = Int where 1 <= it <= full_size
 type Step = touch | swap_out | get_pushed_out | resize(Length)
 type Steps = List<Step> where it.size <= 6
 type Ending = delete | empty | cut_at_once | cut_gradually
@@ -20,7 +20,7 @@ fn perform(edit memory: Memory, segment: Segment, step: Step) {
     :touch => memory.store(segment, 0, 1)
     :swap_out => memory.swap_out(segment)
     :get_pushed_out => {
-      rival = memory.create(capacity)
+      rival = memory.create(full_size)
       memory.store(rival, 0, 1)
       memory.delete(rival)
     }
@@ -45,9 +45,9 @@ test "a segment that's now short or gone takes little of the host's memory" (
   ending: Ending,
 ) {
   expect tasks.isolated(limits: tasks.Limits { memory: host_limit }, () => {
-    var memory = Memory.new(capacity)
+    var memory = Memory.new(full_size)
     for _ in 0..segment_count {
-      segment = memory.create(capacity)
+      segment = memory.create(full_size)
       memory.store(segment, 0, 1)
       for step in steps { perform(edit memory, segment, step) }
       finish(edit memory, segment, ending)
@@ -67,13 +67,13 @@ test "a segment that's swapped out can be cut a byte at a time" {
 }
 
 test "a memory that's now small takes little of the host's memory" {
-  (first_size, cut) = (each(capacity, 0), each(capacity, 1024))
+  (first_size, cut) = (each(full_size, 0), each(full_size, 1024))
   expect tasks.isolated(limits: tasks.Limits { memory: host_limit }, () => {
     var memories = List<Memory>()
     for at in 0..64 {
       memories.push(Memory.new(first_size))
       edit memory = memories[at]
-      memory.set_size(capacity)
+      memory.set_size(full_size)
       while memory.core.size > 1 { memory.set_size(max(memory.core.size - cut, 1)) }
     }
   }) succeeds

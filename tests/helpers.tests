@@ -4,8 +4,8 @@ import segments { Memory, Segment }
 import sim
 import tasks
 
-pub fn memory_with(capacity: Size, window: Int) -> Memory {
-  var memory = Memory.new(capacity)
+pub fn memory_with(size: Size, window: Int) -> Memory {
+  var memory = Memory.new(size)
   memory.set_window(window)
   memory
 }

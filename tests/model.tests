@@ -9,11 +9,11 @@ import ../drawings { all_drawings }
 import ./decisions { expected_decision }
 import ./helpers { expect_number_refused, expect_transfer_refused }
 
-const capacity = 24
+const first_size = 24
 
 // Each range goes a little past what's valid in a new memory.
-type NewSize = Int where -1 <= it <= capacity + 8
-type Length = Int where -1 <= it <= capacity + 1
+type NewSize = Int where -1 <= it <= first_size + 8
+type Length = Int where -1 <= it <= first_size + 1
 type Offset = Int where -1 <= it <= 9
 
 // A u8 picks a segment. Most pick one that exists, and a few pick one that has been deleted.
@@ -391,7 +391,7 @@ fn Run.check_gaps(self) {
 }
 
 test "the memory agrees with the model" (steps: List<Step>) {
-  var run = Run.new(capacity)
+  var run = Run.new(first_size)
   for step in steps { run.perform(step) }
   run.finish()
 }
@@ -411,14 +411,14 @@ fn crowded_step(edit rng: random.Rng, run: Run) -> Step {
 }
 
 test "a crowded memory agrees with the model" {
-  var run = Run.new(capacity), rng = random.new(each(1..=8))
+  var run = Run.new(first_size), rng = random.new(each(1..=8))
   for _ in 0..2_000 { run.perform(crowded_step(edit rng, run)) }
   expect run.memory.traffic.slid > 0 and run.memory.traffic.swapped_in > 0
   run.finish()
 }
 
 test "a crowded memory agrees with the model as its window changes" {
-  var run = Run.new(capacity), rng = random.new(each(1..=8))
+  var run = Run.new(first_size), rng = random.new(each(1..=8))
   for window in [3, 1, 8, 0, 2, Int.max_value(), 5, 20] {
     run.perform(:set_window(window))
     for _ in 0..250 { run.perform(crowded_step(edit rng, run)) }
@@ -429,10 +429,10 @@ test "a crowded memory agrees with the model as its window changes" {
 }
 
 test "a crowded memory agrees with the model as its size changes" {
-  var run = Run.new(capacity), rng = random.new(each(1..=4))
+  var run = Run.new(first_size), rng = random.new(each(1..=4))
   run.perform(:set_window(each(0, 5)))
   for _ in 0..200 {
-    run.perform(:set_size(rng.below(capacity + 8)))
+    run.perform(:set_size(rng.below(first_size + 8)))
     for _ in 0..8 { run.perform(crowded_step(edit rng, run)) }
   }
 
@@ -442,8 +442,8 @@ test "a crowded memory agrees with the model as its size changes" {
 
 // Twins are the hardest memories to tell apart, since their numbers, bases and locks all match.
 test "a memory refuses all of its twin's numbers and transfers" {
-  var run = Run.new(capacity)
-  var twin = Run.new(capacity)
+  var run = Run.new(first_size)
+  var twin = Run.new(first_size)
   var rng = random.new(each(1..=4))
   var refused_transfers = 0
   for _ in 0..200 {
