@@ -176,7 +176,7 @@ host once it's down to half of the largest that it has been since it last did so
 ## What's proved
 
 These hold for every memory and every call that returns or faults. That no call panics or runs
-forever is only tested. The claims are in segments.stet, and terms.stet defines their words.
+forever is only tested. The claims are in segments.stet, and memory/terms.stet defines their words.
 
 - **Bounds.** An access that reaches outside its segment faults. A segment's length changes only
   when it's resized.

@@ -6,7 +6,7 @@
 
 pub module
 
-part terms, proofs/segments
+part memory/terms, memory/theorems, proofs/segments
 
 import ./descriptors { Table }
 import ./layout { Layout, are_in_order, bytes_of }
@@ -558,16 +558,6 @@ pub fn Memory.buffer(self, transfer: Transfer) -> edit [u8] {
   @core[transfer.base..transfer.base + transfer.length]
 }
 
-// A function that lends a place can't have claims, so `buffer`'s are here.
-pub proof fn buffer_is_the_locked_segment(memory: Memory, transfer: Transfer) {
-  require memory.is_held_for(transfer)
-  claim memory.table.owns(transfer.segment)
-  claim memory.descriptor(transfer.segment) is some(held)
-    and held.is_locked()
-    and memory.buffer(transfer).size == held.length
-  claim memory.holds(transfer.segment, 0, memory.buffer(transfer))
-}
-
 // This is false for any transfer from another memory. One from a copy of this memory passes if its
 // segment is locked at the same place here.
 fn Memory.is_held_for(self, transfer: Transfer) -> Bool {
@@ -628,40 +618,6 @@ inline fn Memory.translate(edit self, segment: Segment, offset: Int, count: Int)
   prove every other: Segment { block_of(@table, other) == block_of(arrived.table, other) }
   proof a_use_moves_nothing(self, arrived, old self, segment)
   base + offset
-}
-
-// These spell out what `has_made_room` means for a caller. It's claimed of each arrival, and of
-// each growth of a present segment.
-
-pub proof fn working_set_is_spared_if_it_can_be(
-  now: Memory,
-  earlier: Memory,
-  segment: Segment,
-  base: Size,
-  span: Size,
-) {
-  require now.has_made_room(earlier, segment)
-  require now.descriptor(segment) is some(found)
-    and earlier.could_make_room(segment, earlier.window, base, span, found.length)
-  claim now.keeps_working_set(earlier, earlier.window)
-  claim now.traffic.forced_swaps == earlier.traffic.forced_swaps
-  claim now.traffic.displaced_since(earlier.traffic) <= earlier.cost_at(segment, base, span)
-}
-
-pub proof fn window_of_0_moves_the_least_possible(now: Memory, earlier: Memory, block: Block) {
-  require earlier.window == 0, now.has_made_room(earlier, block.segment)
-  require block_of(now.table, block.segment) == block
-
-  spec moved = earlier.cost_at(block.segment, block.base, block.length)
-  claim now.keeps_blocks_outside(earlier.layout, block.segment, block.base, block.length)
-  claim now.traffic.displaced_since(earlier.traffic) == moved and now.last_decision?.cost == moved
-  claim every base in 0..=earlier.core.size - block.length {
-    earlier.layout.has_lock_in(base, block.length)
-      or moved <= earlier.cost_at(block.segment, base, block.length)
-  } by {
-    prove earlier.layout.has_lock_in(base, block.length)
-      or earlier.could_make_room(block.segment, 0, base, block.length, block.length)
-  }
 }
 
 // Makes an absent segment present, and returns its base.

@@ -1,4 +1,4 @@
-// The claims in segments.stet are written in terms of these definitions, which are never compiled.
+// The memory's claims are written in terms of these definitions, which are never compiled.
 
 part of segments
 
