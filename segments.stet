@@ -3,10 +3,15 @@
 // An address is a segment number and an offset, which is checked against the segment's descriptor.
 // Since nothing else knows where a segment is, it can be moved or swapped out between any two
 // accesses. A call that faults changes nothing.
+//
+// This file has the memory and its claims, and the calls that set it up, move segments by hand and
+// report on it. Each other job has a part of its own.
 
 pub module
 
-part memory/access, memory/transfers, memory/resizing, memory/moving
+part memory/access, memory/transfers, memory/resizing, memory/moving, memory/host_space
+
+// Only claims and proofs use these.
 part memory/terms, memory/theorems, proofs/segments
 
 import ./descriptors { Table }
@@ -209,51 +214,6 @@ pub fn Memory.delete(edit self, segment: Segment) fails Fault {
   @table.remove(segment)
 }
 
-// Drops the bytes past `length`. Giving their space back to the host copies the rest, so that waits
-// until the size falls below a power of two. An image then holds less than twice its size. It never
-// grows, so it passes each power only once.
-fn cut_image(edit image: List<u8>, length: Size) {
-  was = image.size
-  image.truncate(length)
-  if image.size.bit_width() < was.bit_width() { image.shrink_to_fit() }
-}
-
-// Sends a segment to the backing store now, if it's present. It comes back when it's next touched.
-pub fn Memory.swap_out(edit self, segment: Segment) fails Fault {
-  claim succeeds == ((old self).descriptor(segment) is some(found) and not found.is_locked())
-  claim if succeeds { not @has_present(segment) }
-  claim every block in (old @layout).blocks {
-    block.segment == segment or block_of(@table, block.segment) == block
-  }
-
-  claim if succeeds {
-    @traffic.displaced_since(old @traffic) == (block_of(old @table, segment)?.length else 0)
-  }
-
-  descriptor = @descriptor(segment) else fail :no_such_segment
-  if descriptor.is_locked() { fail :locked }
-  if descriptor.is_present() {
-    at = @layout.position_of(descriptor.base)
-    @swap_out_group(at, at + 1)
-  }
-}
-
-// Slides each segment that isn't locked as far down as it will go. No access needs this, but it
-// shows what it costs to close every gap.
-pub fn Memory.compact(edit self) {
-  var first = 0
-  for at in 0..=@layout.blocks.size {
-    invariant @layout.blocks.size == old @layout.blocks.size
-    invariant 0 <= first <= at and has_no_lock(@layout, first, at)
-    invariant has_only_moved_unlocked(@table, old @table)
-
-    if at == @layout.blocks.size or @layout.blocks[at].is_locked {
-      @slide_down(first, at)
-      first = at + 1
-    }
-  }
-}
-
 // Changes the window, and moves nothing. Uses from before it was set count too.
 pub fn Memory.set_window(edit self, window: Int) fails Fault {
   claim if window < 0 {
@@ -294,15 +254,43 @@ pub fn Memory.set_size(edit self, size: Int) fails Fault {
   if @layout.blocks[first..].any(block => block.is_locked) { fail :locked }
 
   @swap_out_group(first, @layout.blocks.size)
-  if size < @core.size { @core.truncate(size) } else { @core.grow_to(size, 0) }
+  set_core_size(edit @core, edit @peak_size, size)
   @layout.set_size(size)
+}
 
-  // Giving space back copies the core, so that waits until half of it has gone. If it happened at
-  // fixed sizes, a small change back and forth across one would copy the core every time.
-  @peak_size = max(@peak_size, size)
-  if size <= @peak_size / 2 {
-    @core.shrink_to_fit()
-    @peak_size = size
+// Sends a segment to the backing store now, if it's present. It comes back when it's next touched.
+pub fn Memory.swap_out(edit self, segment: Segment) fails Fault {
+  claim succeeds == ((old self).descriptor(segment) is some(found) and not found.is_locked())
+  claim if succeeds { not @has_present(segment) }
+  claim every block in (old @layout).blocks {
+    block.segment == segment or block_of(@table, block.segment) == block
+  }
+
+  claim if succeeds {
+    @traffic.displaced_since(old @traffic) == (block_of(old @table, segment)?.length else 0)
+  }
+
+  descriptor = @descriptor(segment) else fail :no_such_segment
+  if descriptor.is_locked() { fail :locked }
+  if descriptor.is_present() {
+    at = @layout.position_of(descriptor.base)
+    @swap_out_group(at, at + 1)
+  }
+}
+
+// Slides each segment that isn't locked as far down as it will go. No access needs this, but it
+// shows what it costs to close every gap.
+pub fn Memory.compact(edit self) {
+  var first = 0
+  for at in 0..=@layout.blocks.size {
+    invariant @layout.blocks.size == old @layout.blocks.size
+    invariant 0 <= first <= at and has_no_lock(@layout, first, at)
+    invariant has_only_moved_unlocked(@table, old @table)
+
+    if at == @layout.blocks.size or @layout.blocks[at].is_locked {
+      @slide_down(first, at)
+      first = at + 1
+    }
   }
 }
 
