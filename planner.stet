@@ -14,7 +14,8 @@ pub type Method = fit | slide | swap_out
 pub data Plan { method: Method, first: Size, split: Size, end: Size, base: Int, cost: Int }
 
 // The cheapest plan of each method that swaps out no member of the working set under `window`.
-// Where a gap fits, no group is looked for.
+// No group is looked for if the room is there for nothing. A growing segment pays to move to a gap,
+// so that fit is weighed against the groups that let it stay where it is.
 pub data Candidates { window: Int, fit: Plan? = none, slide: Plan? = none, swap_out: Plan? = none }
 
 // A tie goes to the plan that disturbs the least, so nothing is swapped out if a slide is as cheap.

@@ -42,7 +42,7 @@ pub fn Memory.resize(edit self, segment: Segment, length: Int) fails Fault {
     @grow(@layout.position_of(descriptor.base), length)
     spec grown = self
     @table.record_use(segment)
-    proof a_use_moves_nothing(self, grown, old self, segment)
+    proof a_use_or_a_lock_moves_nothing(self, grown, old self, segment)
   } else {
     @shrink(@layout.position_of(descriptor.base), length)
   }

@@ -344,6 +344,25 @@ spec fn Memory.has_made_room(self, earlier: Memory, segment: Segment) -> Bool {
     }
 }
 
+// `has_made_room` holds for each segment that has come in, and the traffic counts its arrival and
+// its image's bytes.
+spec fn Memory.has_made_room_for_arrivals(self, earlier: Memory) -> Bool {
+  every segment: Segment {
+    if @has_present(segment) and not earlier.has_present(segment) {
+      @has_made_room(earlier, segment)
+        and @traffic.arrivals == earlier.traffic.arrivals + 1
+        and @traffic.swapped_in
+          == earlier.traffic.swapped_in + (earlier.images.get(segment)?.size else 0)
+    }
+  }
+}
+
+spec fn Memory.has_no_arrival_but(self, earlier: Memory, segment: Segment) -> Bool {
+  every other: Segment {
+    if other != segment and @has_present(other) { earlier.has_present(other) }
+  }
+}
+
 // Each member of the earlier working set under `window` that was present still is.
 spec fn Memory.keeps_working_set(self, earlier: Memory, window: Int) -> Bool {
   every block in earlier.layout.blocks {
@@ -361,24 +380,6 @@ spec fn has_carried_out(table: Table, earlier: Layout, plan: Plan) -> Bool {
     } else {
       now == block
     }
-  }
-}
-
-// That's true of any segment that has come in, and the report counts it and its image's bytes.
-spec fn Memory.has_made_room_for_arrivals(self, earlier: Memory) -> Bool {
-  every segment: Segment {
-    if @has_present(segment) and not earlier.has_present(segment) {
-      @has_made_room(earlier, segment)
-        and @traffic.arrivals == earlier.traffic.arrivals + 1
-        and @traffic.swapped_in
-          == earlier.traffic.swapped_in + (earlier.images.get(segment)?.size else 0)
-    }
-  }
-}
-
-spec fn Memory.has_no_arrival_but(self, earlier: Memory, segment: Segment) -> Bool {
-  every other: Segment {
-    if other != segment and @has_present(other) { earlier.has_present(other) }
   }
 }
 

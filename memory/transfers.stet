@@ -36,7 +36,7 @@ pub fn Memory.lock(edit self, segment: Segment) -> Transfer fails Fault {
   @table.add_lock(segment)
   show_lock(edit @layout, @table, segment)
   prove agree(@table, @layout.blocks)
-  proof a_use_moves_nothing(self, arrived, old self, segment)
+  proof a_use_or_a_lock_moves_nothing(self, arrived, old self, segment)
   Transfer { segment, base, length: descriptor.length }
 }
 

@@ -151,7 +151,12 @@ proof fn the_plan_made_room(
 }
 
 // Recording a use or a lock moves nothing, so whatever room was made still has been.
-proof fn a_use_moves_nothing(now: Memory, between: Memory, earlier: Memory, segment: Segment) {
+proof fn a_use_or_a_lock_moves_nothing(
+  now: Memory,
+  between: Memory,
+  earlier: Memory,
+  segment: Segment,
+) {
   require now.traffic == between.traffic, identical(now.last_decision, between.last_decision)
   require now.core == between.core, identical(now.images, between.images)
   require now.table.keeps_others(between.table, segment)
