@@ -16,7 +16,7 @@ part memory/terms, memory/theorems, proofs/segments
 
 import ./descriptors { Table }
 import ./layout { Layout, are_in_order, bytes_of }
-import ./planner { Candidates, Plan, ceiling_of, floor_of, has_no_lock }
+import ./planner { Candidates, Plan, ceiling_of, floor_of, has_gap, has_no_lock }
 
 pub type Segment = descriptors.Segment
 pub type Descriptor = descriptors.Descriptor

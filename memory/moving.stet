@@ -37,7 +37,7 @@ fn Memory.make_room(edit self, plan: Plan, _need: Size) {
 // Packs the blocks in first..end against whatever is below them.
 fn Memory.slide_down(edit self, first: Size, end: Size) {
   proved require @can_move(first, end)
-  claim if first == end or floor_of(old @layout, first) < ceiling_of(old @layout, first) {
+  claim if first == end or has_gap(old @layout, first) {
     @traffic.displaced_since(old @traffic) == bytes_of((old @layout).blocks[first..end])
       and every i in first..end { @layout.blocks[i].base < (old @layout).blocks[i].base }
   }
@@ -53,7 +53,7 @@ fn Memory.slide_down(edit self, first: Size, end: Size) {
 
     invariant group.size == end - first and group[i..] == @layout.blocks[first + i..end]
     invariant floor == floor_of(@layout, first) + bytes_of(@layout.blocks[first..first + i])
-    invariant if floor_of(@layout, first) < ceiling_of(@layout, first) {
+    invariant if has_gap(@layout, first) {
       floor < ceiling_of(@layout, first + i)
         and @traffic.displaced_since(old @traffic) == floor - floor_of(@layout, first)
         and every done in 0..i { group[done].base < @layout.blocks[first + done].base }
@@ -77,7 +77,7 @@ fn Memory.slide_down(edit self, first: Size, end: Size) {
 // Packs the blocks in first..end against whatever is above them.
 fn Memory.slide_up(edit self, first: Size, end: Size) {
   proved require @can_move(first, end)
-  claim if first == end or floor_of(old @layout, end) < ceiling_of(old @layout, end) {
+  claim if first == end or has_gap(old @layout, end) {
     @traffic.displaced_since(old @traffic) == bytes_of((old @layout).blocks[first..end])
       and every i in first..end { @layout.blocks[i].base > (old @layout).blocks[i].base }
   }
@@ -98,7 +98,7 @@ fn Memory.slide_up(edit self, first: Size, end: Size) {
 
     invariant group.size == end - first and group[..i] == @layout.blocks[first..first + i]
     invariant ceiling == ceiling_of(@layout, end) - bytes_of(@layout.blocks[first + i..end])
-    invariant if floor_of(@layout, end) < ceiling_of(@layout, end) {
+    invariant if has_gap(@layout, end) {
       ceiling > floor_of(@layout, first + i)
         and @traffic.displaced_since(old @traffic) == ceiling_of(@layout, end) - ceiling
         and every done in i..group.size { group[done].base > @layout.blocks[first + done].base }

@@ -275,6 +275,8 @@ spec fn cost_of(block: Block, segment: Segment, base: Int, length: Int) -> Int {
 
 // The `span` bytes at `base` have no lock. They'd have room for the segment if the others there
 // slid together, or if those were swapped out and none is in the working set under `window`.
+// `planner.could_make_room` says the same of a map without the segment's own block, and
+// `the_plan_made_room` shows that this one implies that one.
 spec fn Memory.could_make_room(
   self,
   segment: Segment,

@@ -15,12 +15,21 @@ pub spec fn bytes_in(layout: Layout, first: Int, end: Int) -> Int {
   bytes_below(layout, end) - bytes_below(layout, first)
 }
 
-pub spec fn floor_of(layout: Layout, first: Int) -> Int {
-  if layout.blocks.get(first - 1) is some(below) { below.base + below.length } else { 0 }
+// The claims' own `Layout.gap_start`: the end of the block below a gap. It's written apart from the
+// code, so that one slip can't change both, and `floor_and_ceiling_bound_a_gap` shows they agree.
+pub spec fn floor_of(layout: Layout, gap: Int) -> Int {
+  if layout.blocks.get(gap - 1) is some(below) { below.base + below.length } else { 0 }
 }
 
-pub spec fn ceiling_of(layout: Layout, end: Int) -> Int {
-  if layout.blocks.get(end) is some(above) { above.base } else { layout.size }
+// The claims' own `Layout.gap_end`: the base of the block above a gap. So the group first..end lies
+// between the floor of gap `first` and the ceiling of gap `end`.
+pub spec fn ceiling_of(layout: Layout, gap: Int) -> Int {
+  if layout.blocks.get(gap) is some(above) { above.base } else { layout.size }
+}
+
+// The gap with this number isn't empty.
+pub spec fn has_gap(layout: Layout, gap: Int) -> Bool {
+  floor_of(layout, gap) < ceiling_of(layout, gap)
 }
 
 pub spec fn has_no_lock(layout: Layout, first: Int, end: Int) -> Bool {
@@ -83,6 +92,7 @@ spec fn has_swap_below(layout: Layout, table: Table, window: Int, need: Int, lim
 
 // The `span` bytes at `base` have no lock, and would have `need` bytes free if the blocks there
 // slid together, or if they were swapped out and none is a member of the working set.
+// `Memory.could_make_room` says the same of a map that may still have the segment's own block.
 pub spec fn could_make_room(
   layout: Layout,
   table: Table,
@@ -138,8 +148,8 @@ pub spec fn disturbs_no_more_than_it_may(
 // The outermost blocks of a slide aren't packed already, so all of them will move.
 pub spec fn moves_whole_group(layout: Layout, plan: Plan) -> Bool {
   if plan.method is :slide {
-    (plan.first == plan.split or floor_of(layout, plan.first) < ceiling_of(layout, plan.first))
-      and (plan.split == plan.end or floor_of(layout, plan.end) < ceiling_of(layout, plan.end))
+    (plan.first == plan.split or has_gap(layout, plan.first))
+      and (plan.split == plan.end or has_gap(layout, plan.end))
   }
 }
 
@@ -191,8 +201,7 @@ spec fn is_sound(layout: Layout, plan: Plan, need: Int) -> Bool {
 }
 
 spec fn lies_between_gaps(layout: Layout, plan: Plan) -> Bool {
-  floor_of(layout, plan.first) < ceiling_of(layout, plan.first)
-    and floor_of(layout, plan.end) < ceiling_of(layout, plan.end)
+  has_gap(layout, plan.first) and has_gap(layout, plan.end)
 }
 
 spec fn are_sound(layout: Layout, candidates: Candidates, need: Int) -> Bool {

@@ -2,6 +2,13 @@
 
 part of planner
 
+// The claims and the code mean the same by a gap's two ends.
+proof fn floor_and_ceiling_bound_a_gap(layout: Layout, gap: Size) {
+  require gap <= layout.blocks.size
+  claim floor_of(layout, gap) == layout.gap_start(gap)
+  claim ceiling_of(layout, gap) == layout.gap_end(gap)
+}
+
 // A block takes up no more bytes than the addresses that the group gives up along with it.
 proof fn shedding_leaves_less_room(layout: Layout, first: Int) {
   claim if first >= 0 {
