@@ -322,6 +322,11 @@ fn may_move(table: Table, window: Int, method: Method, block: Block) -> Bool {
   not block.is_locked and not (method is :swap_out and table.is_member(block.segment, window))
 }
 
+// Less than every window. It's the age of a locked block, which no window lets go, and it's the
+// widest window until one is found. One value does for both, since a group with a lock has that
+// block as its youngest, and so can never do better than "none found".
+const no_window = -1
+
 // Returns the largest window under which some group can be swapped out to leave `need` bytes free.
 // A group can go under any window up to the age of its youngest block. This sweeps once, as
 // `cheapest_group` does, so its time doesn't depend on the window or the clock.
@@ -340,13 +345,15 @@ fn widest_window(layout: Layout, table: Table, need: Size) -> Int? {
 
   // `youngest` has the position of the group's youngest block, then of the youngest above that one,
   // and so on.
-  var widest = -1, first = 0, youngest = Deque<Size>()
+  var widest = no_window, first = 0, youngest = Deque<Size>()
   spec var found = (0, 0)
   for last, age in ages {
-    invariant 0 <= first <= last and (first == 0 or ages[first - 1] <= widest) and widest >= -1
+    invariant 0 <= first <= last
+      and (first == 0 or ages[first - 1] <= widest)
+      and widest >= no_window
     invariant lists_youngest(youngest, ages, first, last)
       and start_of(youngest, first, youngest.size) == last
-    invariant widest < 0 or is_as_old_as(layout, ages, found.0, found.1, need, widest)
+    invariant widest == no_window or is_as_old_as(layout, ages, found.0, found.1, need, widest)
     invariant has_no_older_group(layout, ages, last, need, widest)
 
     while youngest.last() is some(at) and ages[at] >= age {
@@ -365,10 +372,10 @@ fn widest_window(layout: Layout, table: Table, need: Size) -> Int? {
     while youngest.first() is some(at) and ceiling - layout.gap_start(first) >= need {
       invariant 0 <= first <= last + 1
         and (first == 0 or ages[first - 1] <= widest)
-        and widest >= -1
+        and widest >= no_window
       invariant lists_youngest(youngest, ages, first, last + 1)
         and start_of(youngest, first, youngest.size) == last + 1
-      invariant widest < 0 or is_as_old_as(layout, ages, found.0, found.1, need, widest)
+      invariant widest == no_window or is_as_old_as(layout, ages, found.0, found.1, need, widest)
       invariant has_no_older_group(layout, ages, last, need, widest)
 
       spec found = if ages[at] > widest { (first, last + 1) } else { found }
@@ -381,13 +388,14 @@ fn widest_window(layout: Layout, table: Table, need: Size) -> Int? {
     }
   }
 
-  prove widest < 0 or is_candidate(layout, table, widest, :swap_out, found.0, found.1, need)
-  if widest >= 0 { widest } else { none }
+  prove widest == no_window
+    or is_candidate(layout, table, widest, :swap_out, found.0, found.1, need)
+  if widest > no_window { widest } else { none }
 }
 
 // A locked block counts as too young for any window.
 fn age_of(table: Table, block: Block) -> Int {
-  if block.is_locked { -1 } else { table.age(block.segment) }
+  if block.is_locked { no_window } else { table.age(block.segment) }
 }
 
 // How much memory a group still takes up once the plan has been carried out.
