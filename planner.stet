@@ -39,18 +39,12 @@ pub fn weigh(layout: Layout, table: Table, window: Int, need: Size) -> Candidate
   }
 
   claim goes_by_widest_window(layout, table, window, result, need)
+  claim if result.cheapest() is some(plan) { is_sound(layout, plan, need) }
   claim if result.cheapest() is some(plan) {
     disturbs_no_more_than_it_may(layout, table, result.window, plan, need)
   }
 
-  // Any stretch where room could be made has at least as many bytes in it as the plan moves.
-  claim every base: Size {
-    every span: Size {
-      if could_make_room(layout, table, result.window, base, span, need) {
-        result.cheapest() is some(plan) and plan.cost <= layout.bytes_in_the_way(base, span)
-      }
-    }
-  }
+  claim beats_every_stretch(layout, table, result, need)
 
   if layout.best_fit(need) is some(gap) {
     plan = fit_in(gap, layout.gap_start(gap))
@@ -73,36 +67,7 @@ pub fn weigh(layout: Layout, table: Table, window: Int, need: Size) -> Candidate
     candidates.swap_out = cheapest_group(layout, table, narrower, :swap_out, need)
   }
 
-  proof {
-    if layout.free() < need { a_slide_needs_free_bytes(layout, need) }
-    best_groups_beat_every_stretch(layout, table, candidates, need)
-    if candidates.window < window {
-      best_groups_beat_every_stretch(
-        layout,
-        table,
-        Candidates { window: candidates.window + 1 },
-        need,
-      )
-    }
-
-    if candidates.cheapest() is none {
-      best_groups_beat_every_stretch(layout, table, Candidates { window: 0 }, need)
-      prove every base in 0..=layout.size - need { layout.has_lock_in(base, need) } by {
-        prove not could_make_room(layout, table, 0, base, need, need)
-      }
-    }
-
-    if candidates.slide is some(plan) {
-      best_slide_lies_between_gaps(layout, table, window, plan, need)
-    }
-
-    if candidates.cheapest() is some(plan)
-        and (plan.method is :swap_out or candidates.window == 0) {
-      group_has_all_in_the_way(layout, plan, need)
-      prove could_make_room(layout, table, candidates.window, plan.base, need, need)
-    }
-  }
-
+  proof best_groups_give_the_best_plan(layout, table, window, candidates, need)
   candidates
 }
 
@@ -155,26 +120,9 @@ pub fn weigh_growth(
     ),
   }
 
-  prove every span: Size {
-    if has_left and could_make_room(layout, table, elsewhere.window, grower.base, span, need) {
-      candidates.cheapest() is some(plan)
-        and plan.cost <= layout.bytes_in_the_way(grower.base, span)
-    }
-  } by {
-    a_group_could_make_room(layout, table, elsewhere.window, grower.base, span, need)
-  }
-
   proof if has_left and candidates.cheapest() is some(plan) {
-    prove clears_room_around(layout, plan, grower, need)
-    if plan.base == grower.base {
-      staying_put_moves_the_group_above(layout, plan, grower, need)
-    }
-
-    prove plan.cost == bytes_in(layout, plan.first, plan.end) + cost_to_move(grower, plan.base)
-    group_has_all_in_the_way(layout, plan, need)
-    if plan.method is not :slide or elsewhere.window == 0 {
-      prove could_make_room(layout, table, elsewhere.window, plan.base, need, need)
-    }
+    best_group_above_beats_every_stretch(layout, table, candidates.window, plan, grower, need)
+    a_growth_clears_a_stretch(layout, table, candidates.window, plan, grower, need)
   }
 
   candidates
@@ -227,13 +175,7 @@ fn group_above(
       and plan.cost == bytes_in(layout, plan.first, plan.end)
   }
 
-  claim every end in gap + 1..=layout.blocks.size {
-    if has_no_lock(layout, gap, end)
-        and spares(layout, table, window, method, gap, end)
-        and grower.base + need <= room_end(layout, method, gap, end) {
-      result is some(plan) and plan.cost <= bytes_in(layout, gap, end)
-    }
-  }
+  claim beats_groups_above(result, layout, table, window, method, need, grower)
 
   first = layout.position_of(grower.base)
   var cost = 0

@@ -135,8 +135,8 @@ inline fn Memory.translate(edit self, segment: Segment, offset: Int, count: Int)
   base = @bring_in(segment, descriptor.length)
   spec arrived = self
   @table.record_use(segment)
-  prove every other: Segment { block_of(@table, other) == block_of(arrived.table, other) }
   proof a_use_or_a_lock_moves_nothing(self, arrived, old self, segment)
+  prove every other: Segment { block_of(@table, other) == block_of(arrived.table, other) }
   base + offset
 }
 

@@ -109,6 +109,22 @@ pub spec fn could_make_room(
     })
 }
 
+// Any stretch where room could be made has at least as many bytes in it as the cheapest plan moves.
+spec fn beats_every_stretch(
+  layout: Layout,
+  table: Table,
+  candidates: Candidates,
+  need: Int,
+) -> Bool {
+  every base: Size {
+    every span: Size {
+      if could_make_room(layout, table, candidates.window, base, span, need) {
+        candidates.cheapest() is some(plan) and plan.cost <= layout.bytes_in_the_way(base, span)
+      }
+    }
+  }
+}
+
 // There's a plan unless locks rule them all out, and no larger window up to `window` leaves one.
 pub spec fn goes_by_widest_window(
   layout: Layout,
@@ -246,6 +262,26 @@ spec fn beats_groups_across(
   every earlier in 0..first {
     if has_no_lock(layout, earlier, end) and spares(layout, table, window, method, earlier, end) {
       best is some(plan) and plan.cost <= bytes_in(layout, earlier, end)
+    }
+  }
+}
+
+// No group just above a segment, that would let it grow where it is, is cheaper than `best`.
+spec fn beats_groups_above(
+  best: Plan?,
+  layout: Layout,
+  table: Table,
+  window: Int,
+  method: Method,
+  need: Int,
+  grower: Block,
+) -> Bool {
+  gap = layout.position_of(grower.base)
+  every end in gap + 1..=layout.blocks.size {
+    if has_no_lock(layout, gap, end)
+        and spares(layout, table, window, method, gap, end)
+        and grower.base + need <= room_end(layout, method, gap, end) {
+      best is some(plan) and plan.cost <= bytes_in(layout, gap, end)
     }
   }
 }

@@ -3,7 +3,7 @@
 part of planner
 
 // The claims and the code mean the same by a gap's two ends.
-proof fn floor_and_ceiling_bound_a_gap(layout: Layout, gap: Size) {
+pub proof fn floor_and_ceiling_bound_a_gap(layout: Layout, gap: Size) {
   require gap <= layout.blocks.size
   claim floor_of(layout, gap) == layout.gap_start(gap)
   claim ceiling_of(layout, gap) == layout.gap_end(gap)
@@ -180,6 +180,75 @@ proof fn best_slide_lies_between_gaps(
   prove not is_candidate(layout, table, window, :slide, plan.first, plan.end - 1, need)
 }
 
+// Turns what `weigh`'s sweeps claim of groups into what it claims of every stretch of memory.
+proof fn best_groups_give_the_best_plan(
+  layout: Layout,
+  table: Table,
+  window: Int,
+  candidates: Candidates,
+  need: Size,
+) {
+  spec count = layout.blocks.size
+
+  require need > 0, 0 <= candidates.window <= window, are_sound(layout, candidates, need)
+  require has_no_fit(layout, need), candidates.fit is none
+  require if layout.free() < need {
+    candidates.slide is none
+  } else {
+    beats_groups_below(candidates.slide, layout, table, window, :slide, need, count)
+  }
+
+  require beats_groups_below(
+    candidates.swap_out, layout, table, candidates.window, :swap_out, need, count,
+  )
+  require if candidates.swap_out is some(plan) {
+    spares(layout, table, candidates.window, :swap_out, plan.first, plan.end)
+  }
+
+  require if candidates.window < window {
+    candidates.slide is none
+      and not has_swap_below(layout, table, candidates.window + 1, need, count)
+  }
+
+  require if candidates.cheapest() is none { not has_swap_below(layout, table, 0, need, count) }
+
+  claim beats_every_stretch(layout, table, candidates, need)
+  claim goes_by_widest_window(layout, table, window, candidates, need)
+  claim if candidates.slide is some(plan) { lies_between_gaps(layout, plan) }
+  claim if candidates.cheapest() is some(plan) {
+    disturbs_no_more_than_it_may(layout, table, candidates.window, plan, need)
+  }
+
+  if layout.free() < need { a_slide_needs_free_bytes(layout, need) }
+  best_groups_beat_every_stretch(layout, table, candidates, need)
+
+  // A window that has no candidate has no stretch where room could be made.
+  if candidates.window < window {
+    best_groups_beat_every_stretch(
+      layout,
+      table,
+      Candidates { window: candidates.window + 1 },
+      need,
+    )
+  }
+
+  if candidates.cheapest() is none {
+    best_groups_beat_every_stretch(layout, table, Candidates { window: 0 }, need)
+    prove every base in 0..=layout.size - need { layout.has_lock_in(base, need) } by {
+      prove not could_make_room(layout, table, 0, base, need, need)
+    }
+  }
+
+  if candidates.slide is some(plan) {
+    best_slide_lies_between_gaps(layout, table, window, plan, need)
+  }
+
+  if candidates.cheapest() is some(plan) and (plan.method is :swap_out or candidates.window == 0) {
+    group_has_all_in_the_way(layout, plan, need)
+    prove could_make_room(layout, table, candidates.window, plan.base, need, need)
+  }
+}
+
 // A plan to move that ends up where it started is also a plan to stay, which costs less.
 proof fn staying_put_moves_the_group_above(layout: Layout, plan: Plan, grower: Block, need: Size) {
   require grower.length > 0, layout.is_free(grower.base, grower.length)
@@ -189,6 +258,56 @@ proof fn staying_put_moves_the_group_above(layout: Layout, plan: Plan, grower: B
   }
 
   shedding_leaves_less_room(layout, plan.first + 1)
+}
+
+// What's in the way of a segment that grows where it is, is a group just above it.
+proof fn best_group_above_beats_every_stretch(
+  layout: Layout,
+  table: Table,
+  window: Int,
+  plan: Plan,
+  grower: Block,
+  need: Size,
+) {
+  require 0 < grower.length < need, layout.is_free(grower.base, grower.length)
+  require grower.base + need > ceiling_of(layout, layout.position_of(grower.base))
+  require beats_groups_above(plan, layout, table, window, :slide, need, grower)
+  require beats_groups_above(plan, layout, table, window, :swap_out, need, grower)
+  claim every span: Size {
+    if could_make_room(layout, table, window, grower.base, span, need) {
+      plan.cost <= layout.bytes_in_the_way(grower.base, span)
+    }
+  } by {
+    a_group_could_make_room(layout, table, window, grower.base, span, need)
+  }
+}
+
+// The stretch where a growing segment ends up is one of those that its plan is weighed against.
+proof fn a_growth_clears_a_stretch(
+  layout: Layout,
+  table: Table,
+  window: Int,
+  plan: Plan,
+  grower: Block,
+  need: Size,
+) {
+  require 0 < grower.length < need, layout.is_free(grower.base, grower.length)
+  require clears_room_around(layout, plan, grower, need), moves_whole_group(layout, plan)
+  require spares(layout, table, window, plan.method, plan.first, plan.end)
+
+  spec bytes = bytes_in(layout, plan.first, plan.end)
+  claim if grower.base == room_start(layout, plan.method, plan.first, plan.split) {
+    plan.first == layout.position_of(grower.base)
+  }
+
+  claim layout.bytes_in_the_way(plan.base, need) < bytes
+    or moves_only_what_is_in_the_way(layout, plan, need)
+  claim if plan.method is not :slide or window == 0 {
+    could_make_room(layout, table, window, plan.base, need, need)
+  }
+
+  staying_put_moves_the_group_above(layout, plan, grower, need)
+  group_has_all_in_the_way(layout, plan, need)
 }
 
 // The rest describe the sweep in `widest_window`.
