@@ -38,11 +38,24 @@ test "a memory that's full, or has no bytes, has no gaps" {
   expect layout.best_fit(1) is none
 }
 
+// Indexes the gaps of "..aaa.." with one more block. `insert` can't be given a misplaced one, since
+// its callers have to prove that the bytes are free. But every change of address ends in this call,
+// which checks them again as the program runs.
+fn index_with(base: Size, length: Size) -> GapIndex {
+  layout = layout_of("..aaa..")
+  var blocks = copy layout.blocks, gaps = GapIndex {}
+  blocks.insert(layout.position_of(base), Block { segment: made_up(0), base, length })
+  gaps.add(blocks, layout.size, 0, blocks.size + 1)
+  gaps
+}
+
+test "a block can touch another, and either end" { expect index_with(each(0, 5), 2).total == 2 }
+
 test "a block can't be put on top of another, or past the end" {
   sim.allow_panics(1)
-  block = Block { segment: made_up(0), base: each(0, 2, 4, 5), length: 3 }
-  expect tasks.isolated(() => {
-    var layout = layout_of("..aaa..")
-    layout.insert(block)
-  }) fails tasks.StopReport { .. }
+  base = each(0, 2, 4, 5)
+  expect tasks.isolated(() => index_with(base, 3).total) fails tasks.StopReport {
+    reason: :panic,
+    ..,
+  }
 }
