@@ -1,4 +1,5 @@
 import tasks
+import ./tests/helpers { must_lock }
 
 test "a segment starts as zeros, and takes up no memory until it's touched" {
   var memory = Memory.new(16)
@@ -108,11 +109,6 @@ fn Memory.named(self, letter: u8) -> Segment {
   block.segment
 }
 
-// A fault can't pass up while another transfer is open.
-fn Memory.must_lock(edit self, segment: Segment) -> Transfer {
-  @lock(segment) catch fault { panic("{fault}") }
-}
-
 test "neighbors slide together when a swap would be no cheaper" {
   var memory = memory_of("aaaa..b.c..dddd")
   expect memory.gaps() == Gaps { count: 3, total: 5, largest: 2 } and memory.gaps().stranded() == 3
@@ -189,7 +185,7 @@ test "a segment stays locked until its last transfer ends" {
   var memory = memory_of(".aa.")
   a = memory.named('a')
   waiting = memory.create(2)
-  (first, second) = (memory.must_lock(a), memory.must_lock(a))
+  (first, second) = (must_lock(edit memory, a), must_lock(edit memory, a))
 
   memory.unlock(first)
   expect memory.load(waiting, 0) fails :no_room
@@ -240,7 +236,7 @@ test resized {
 fn weighed(drawing: Str, length: Int) -> Text {
   var memory = memory_of(drawing), transfers = List<Transfer>()
   for letter in drawing.bytes {
-    if letter is 'A'..='Z' { transfers.push(memory.must_lock(memory.named(letter))) }
+    if letter is 'A'..='Z' { transfers.push(must_lock(edit memory, memory.named(letter))) }
   }
 
   expect memory.resize(memory.named('g'), length) succeeds

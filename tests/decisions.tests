@@ -2,12 +2,13 @@
 // the rules in NOTES.md.
 
 import segments { Block, Decision, Memory, Method, Segment }
+import ./helpers { block_of }
 
 data Way { method: Method, base: Int, cost: Int, displaced: List<Segment> = [] }
 
 // Returns what a memory should decide when a segment needs `length` bytes, and the segment's base.
 pub fn expected_decision(memory: Memory, segment: Segment, length: Int) -> (Decision, Int) {
-  own = memory.blocks().first_where(block => block.segment == segment)
+  own = block_of(memory, segment)
   others = memory.blocks().filter(block => block.segment != segment)
   ceilings = others.map(block => Int(block.base)) + [memory.core.size]
 

@@ -1,6 +1,6 @@
 // Shorthands for the tests that use the package as a caller does.
 
-import segments { Memory, Segment }
+import segments { Block, Memory, Segment, Transfer }
 import sim
 import tasks
 
@@ -14,9 +14,18 @@ pub fn touch(edit memory: Memory, touched: [Segment]) {
   for segment in touched { _ = memory.load(segment, 0) }
 }
 
-pub fn base_of(memory: Memory, segment: Segment) -> Int? {
-  memory.blocks().first_where(block => block.segment == segment)?.base
+// For when a fault can't pass up, because another transfer is open.
+pub fn must_lock(edit memory: Memory, segment: Segment) -> Transfer {
+  memory.lock(segment) catch fault { panic("{fault}") }
 }
+
+pub fn lock_briefly(edit memory: Memory, segment: Segment) { memory.unlock(memory.lock(segment)) }
+
+pub fn block_of(memory: Memory, segment: Segment) -> Block? {
+  memory.blocks().first_where(block => block.segment == segment)
+}
+
+pub fn base_of(memory: Memory, segment: Segment) -> Int? { block_of(memory, segment)?.base }
 
 pub fn expect_unchanged(memory: Memory, before: Memory) {
   expect memory.core == before.core and memory.blocks() == before.blocks()
@@ -42,8 +51,6 @@ pub fn expect_number_refused(edit memory: Memory, segment: Segment) {
   expect memory.descriptor(segment) is none
   expect_unchanged(memory, before)
 }
-
-pub fn lock_briefly(edit memory: Memory, segment: Segment) { memory.unlock(memory.lock(segment)) }
 
 // Locks a segment in a copy of `home`, and gives that transfer to both calls of `memory` that take
 // one.

@@ -7,7 +7,9 @@ import segments { Block, Fault, Gaps, Memory, Segment, Transfer, WorkingSet }
 import ../descriptors { made_up }
 import ../drawings { all_drawings }
 import ./decisions { expected_decision }
-import ./helpers { expect_number_refused, expect_transfer_refused }
+import ./helpers {
+  block_of, expect_number_refused, expect_transfer_refused, lock_briefly, must_lock,
+}
 
 const first_size = 24
 
@@ -203,11 +205,11 @@ fn Run.compact(edit self) -> Segment? {
 fn Run.lock(edit self, segment: Segment) -> Segment? {
   length = @contents.get(segment)?.size else 0
   if @access_fault(segment, 0, length) is some(fault) {
-    expect fault_of(() => @memory.unlock(@memory.lock(segment))) == fault
+    expect fault_of(() => lock_briefly(edit @memory, segment)) == fault
     return none
   }
 
-  @transfers.push(@memory.lock(segment) catch fault { panic("{fault}") })
+  @transfers.push(must_lock(edit @memory, segment))
   if length > 0 { segment } else { none }
 }
 
@@ -262,10 +264,6 @@ fn Run.is_locked(self, segment: Segment) -> Bool {
 fn fault_of(call: fn() fails Fault) -> Fault? {
   call() catch fault { return fault }
   none
-}
-
-fn block_of(memory: Memory, segment: Segment) -> Block? {
-  memory.blocks().first_where(block => block.segment == segment)
 }
 
 // Tries the segment at every address. Whatever is in the way there has to be moved, and so do the

@@ -1,7 +1,9 @@
 // Several memories, and copies of one, as a caller sees them.
 
 import segments { Memory, Traffic }
-import ./helpers { base_of, expect_number_refused, expect_transfer_refused, memory_with, touch }
+import ./helpers {
+  base_of, expect_number_refused, expect_transfer_refused, memory_with, must_lock, touch,
+}
 
 test "another memory's number faults as a deleted one does" {
   var first = Memory.new(16), second = Memory.new(16)
@@ -22,7 +24,7 @@ test "another memory's transfer is refused, even if it has the same base and len
   touch(edit first, [a, b])
   touch(edit second, [x, y])
   mine = first.lock(b)
-  theirs = second.lock(y) catch fault { panic("{fault}") }
+  theirs = must_lock(edit second, y)
   expect (mine.base, mine.length, theirs.base, theirs.length) == (4, 4, 4, 4)
   expect_transfer_refused(first, second, y)
 
@@ -89,7 +91,7 @@ test "a copy's transfer can release the original's lock" {
   a = memory.create(4)
   var snapshot = copy memory
   mine = memory.lock(a)
-  theirs = snapshot.lock(a) catch fault { panic("{fault}") }
+  theirs = must_lock(edit snapshot, a)
   memory.unlock(theirs)
   expect memory.delete(a) succeeds
   snapshot.unlock(mine)

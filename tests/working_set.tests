@@ -2,7 +2,7 @@
 
 import segments { Decision, Memory, Segment, Traffic, WorkingSet }
 import tasks
-import ./helpers { base_of, memory_with, touch }
+import ./helpers { base_of, lock_briefly, memory_with, touch }
 
 fn last_use(memory: Memory, segment: Segment) -> Int? { memory.descriptor(segment)?.last_use }
 
@@ -59,7 +59,7 @@ test "the largest window holds every segment that has been used, and no other" {
   touch(edit memory, [emptied])
   memory.resize(emptied, 4)
   memory.resize(emptied, 0)
-  memory.unlock(memory.lock(empty))
+  lock_briefly(edit memory, empty)
   expect memory.clock() == 1
   expect memory.working_set() == WorkingSet { members: [emptied], bytes: 0 }
 }
