@@ -1,4 +1,5 @@
 import tasks
+import ./drawings { stretches_of }
 import ./tests/helpers { must_lock }
 
 test "a segment starts as zeros, and takes up no memory until it's touched" {
@@ -72,24 +73,31 @@ test "a segment can be empty, or as long as the memory, but no longer" {
   expect memory.load(memory.create(8), 7) == 0
 }
 
-// Makes a present segment that holds this text.
-fn Memory.holding(edit self, text: Str) -> Segment {
-  segment = @create(text.size)
-  @write(segment, 0, text)
+// Makes a present segment that holds these bytes.
+fn Memory.holding(edit self, bytes: [u8]) -> Segment {
+  segment = @create(bytes.size)
+  @write(segment, 0, bytes)
   segment
 }
 
-// Makes a memory from a drawing in which a dot is a free byte, and a run of one letter is a segment
-// that holds those letters.
+// Makes the memory in a drawing. Each segment holds its letters, and a locked one stays locked.
 fn memory_of(drawing: Str) -> Memory {
   var memory = Memory.new(drawing.size), fillers = List<Segment>()
-  for run in drawing.bytes.chunks_by(letter => letter) {
-    segment = memory.holding(run.utf8_lossy())
-    if run[0] == '.' { fillers.push(segment) }
+  for stretch in stretches_of(drawing) {
+    segment = memory.holding(List.filled(stretch.length, stretch.letter))
+    if stretch.is_free() { fillers.push(segment) }
+    if stretch.is_locked() { memory.lock_for_good(segment) }
   }
 
   for filler in fillers { memory.delete(filler) }
   memory
+}
+
+// A transfer has to be ended, so this ends it in a copy, which leaves the lock here.
+fn Memory.lock_for_good(edit self, segment: Segment) {
+  transfer = @lock(segment)
+  var spare = copy self
+  spare.unlock(transfer)
 }
 
 // Shows the bytes of the segments that are present, with a 0 for a zero and a dot for a free byte.
@@ -232,15 +240,10 @@ test resized {
   "..ag...bbbb", 6 => "ag00000bbbb 2"
 }
 
-// Grows segment g with the capital letters locked, and describes the decision.
+// Grows segment g, and describes the decision.
 fn weighed(drawing: Str, length: Int) -> Text {
-  var memory = memory_of(drawing), transfers = List<Transfer>()
-  for letter in drawing.bytes {
-    if letter is 'A'..='Z' { transfers.push(must_lock(edit memory, memory.named(letter))) }
-  }
-
-  expect memory.resize(memory.named('g'), length) succeeds
-  for transfer in take transfers { memory.unlock(transfer) }
+  var memory = memory_of(drawing)
+  memory.resize(memory.named('g'), length)
   made = memory.last_decision else panic("it has just grown")
   costs = [made.slide_cost, made.swap_cost].map(bytes => bytes.map(n => "{n}") else "none")
   "{made.method} for {made.cost} (slide {costs[0]}, swap {costs[1]})"

@@ -5,7 +5,7 @@
 import random
 import segments { Block, Fault, Gaps, Memory, Segment, Transfer, WorkingSet }
 import ../descriptors { made_up }
-import ../drawings { all_drawings }
+import ../drawings { all_drawings, stretches_of }
 import ./decisions { expected_decision }
 import ./helpers {
   block_of, expect_number_refused, expect_transfer_refused, lock_briefly, must_lock,
@@ -466,13 +466,13 @@ test "a memory refuses all of its twin's numbers and transfers" {
 // Sets up the memory in a drawing, with different bytes in each segment.
 fn run_from(drawing: Str) -> Run {
   var run = Run.new(drawing.size), fillers = List<Segment>()
-  for letters in drawing.bytes.chunks_by(letter => letter) {
-    _ = run.create(letters.size)
+  for stretch in stretches_of(drawing) {
+    _ = run.create(stretch.length)
     segment = run.contents.keys().last() else panic("one was just made")
-    _ = run.write(segment, 0, letters.size)
+    _ = run.write(segment, 0, stretch.length)
     run.history.push(segment)
-    if letters[0] == '.' { fillers.push(segment) }
-    if letters[0] is 'A'..='Z' {
+    if stretch.is_free() { fillers.push(segment) }
+    if stretch.is_locked() {
       _ = run.lock(segment)
       run.history.push(segment)
     }
