@@ -273,9 +273,9 @@ That an ordinary access has no other search or sweep is tested by test/access_wo
 work of all six accesses, which has to be exactly the same with one segment as with 500 longer ones,
 with or without a window.
 
-That a forced swap among 100,000 segments is quick is tested by tests/working_set.tests, under a loose
+That a forced swap among 100,000 segments is quick is tested by tests/host.tests, under a loose
 limit on time.
 
 That a deleted or shortened segment gives its space in the backing store back to the host is tested
-by tests/footprint.tests, under a limit on memory. So is that a memory that's made much smaller gives
+by tests/host.tests, under a limit on memory. So is that a memory that's made much smaller gives
 its space back, and, under a limit on work, that small changes of size back and forth are quick.

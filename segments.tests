@@ -1,4 +1,3 @@
-import tasks
 import ./drawings { stretches_of }
 import ./tests/helpers { must_lock }
 
@@ -157,26 +156,6 @@ test "a group is swapped out when that moves less, and comes back as it was" {
   expect (memory.traffic.swapped_out, memory.traffic.swapped_in, memory.traffic.slid) == (3, 3, 0)
 }
 
-test "deleting a segment that's swapped out frees its image" {
-  var memory = memory_of("aa")
-  a = memory.named('a')
-  _ = memory.holding("bb")
-  memory.delete(a)
-  expect memory.images.is_empty()
-}
-
-test "shrinking a segment that's swapped out frees the rest of its image" {
-  expect tasks.isolated(limits: tasks.Limits { memory: 16 << 20 }, () => {
-    var memory = Memory.new(1 << 20)
-    for _ in 0..100 {
-      segment = memory.create(1 << 20)
-      memory.store(segment, 0, 1)
-      memory.swap_out(segment)
-      memory.resize(segment, 1)
-    }
-  }) succeeds
-}
-
 test "a transfer's buffer stays put while the segments around it come and go" {
   var memory = memory_of("..a..bbb")
   a = memory.named('a')
@@ -323,25 +302,5 @@ test "only the bytes that were stored count as swapped in" {
   expect memory.traffic == Traffic { arrivals: 3, swapped_out: 10, swapped_in: 5 }
 }
 
-// test/access_work.sh measures this. It makes each kind of access to the middle one of some present
-// segments, which have gaps between them.
-fn access_among(count: Size, length: Size, window: Int, rounds: Size) -> Int {
-  var memory = Memory.new(2 * count * length), sum = 0
-  memory.set_window(window)
-  made = List.filled_by(2 * count, _ => memory.holding("x".repeat(length)))
-  for at in 1..made.size by 2 { memory.delete(made[at]) }
-
-  segment = made[count / 2 * 2]
-  for _ in 0..rounds {
-    memory.store(segment, 0, 1)
-    memory.store_word(segment, 1, 2)
-    memory.write(segment, 9, [3])
-    sum += memory.load(segment, 0)
-    sum += Int(memory.load_word(segment, 1))
-    sum += memory.read(segment, 9, 1)[0]
-  }
-
-  sum
-}
-
-expect access_among(3, 16, 0, 2) == 12
+// For tests/host.tests, which can't see the backing store.
+pub fn image_count(memory: Memory) -> Size { memory.images.size }

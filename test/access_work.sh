@@ -5,7 +5,7 @@
 set -eu
 
 work() {
-  stet eval segments.stet --cost --json "access_among($1)" | grep -o '"work":[0-9]*' | grep -o '[0-9][0-9]*'
+  stet eval tests/host.tests --cost --json "access_among($1)" | grep -o '"work":[0-9]*' | grep -o '[0-9][0-9]*'
 }
 
 # The work of 100 rounds of accesses, without that of setting the memory up.

@@ -1,7 +1,6 @@
 // Changing the memory's size, as a caller sees it.
 
 import segments { Gaps, Memory, Traffic, WorkingSet }
-import tasks
 import ./helpers { base_of, expect_unchanged, memory_with, touch }
 
 fn one_gap(length: Int) -> Gaps { Gaps { count: 1, total: length, largest: length } }
@@ -165,22 +164,4 @@ test "an empty segment's lock is in no size's way, wherever the segment once lay
   expect memory.set_size(0) succeeds
   expect memory.buffer(transfer).is_empty()
   memory.unlock(transfer)
-}
-
-test "taking 1 KiB away and giving it back, 1,000 times, is quick" {
-  size = each(16, 63, 64, 65) << 20
-  expect tasks.isolated(limits: tasks.Limits { cpu: :total(1s) }, () => {
-    var memory = Memory.new(size)
-    (a, b) = (memory.create(4), memory.create(size - 4))
-    touch(edit memory, [a])
-    memory.store(b, size - 5, 9)
-    memory.delete(b)
-    for _ in 0..1_000 {
-      memory.set_size(size - 1024)
-      memory.set_size(size)
-    }
-
-    expect base_of(memory, a) == 0 and memory.traffic.bytes_moved() == 0
-    expect memory.core[size - 1] == 0
-  }) succeeds
 }

@@ -1,7 +1,6 @@
 // The clock, the window and the working set, as a caller sees them.
 
 import segments { Decision, Memory, Segment, Traffic, WorkingSet }
-import tasks
 import ./helpers { base_of, lock_briefly, memory_with, touch }
 
 fn last_use(memory: Memory, segment: Segment) -> Int? { memory.descriptor(segment)?.last_use }
@@ -264,21 +263,4 @@ test "moving members by hand isn't a forced swap, a use or a decision" {
   expect memory.clock() == 3
   expect memory.working_set() == WorkingSet { members: [c, b, a], bytes: 6 }
   expect memory.last_decision is some(made) and made.segment == c and made.method is :fit
-}
-
-// A search that tried each window in turn, or looked through each group afresh, would take billions
-// of steps in one of these orders of use.
-test "a forced swap among 100,000 segments is quick, however large the window" {
-  (count, need, is_rising) = (100_000, 50_000, each(true, false))
-  expect tasks.isolated(limits: tasks.Limits { cpu: :total(5s) }, () => {
-    var memory = memory_with(count, Int.max_value())
-    made = List.filled_by(count, _ => memory.create(1))
-    touch(edit memory, made)
-    if not is_rising { touch(edit memory, made.reversed()) }
-
-    large = memory.create(need)
-    touch(edit memory, [large])
-    expect memory.last_decision?.window == count - need
-    expect base_of(memory, large) == if is_rising { 0 } else { count - need }
-  }) succeeds
 }
