@@ -3,13 +3,11 @@
 // moved, and whether any other way would have moved less.
 
 import random
-import segments { Block, Fault, Gaps, Memory, Segment, Transfer, WorkingSet }
+import segments { Block, Fault, Gaps, Memory, Segment, Traffic, Transfer, WorkingSet }
 import ../descriptors { made_up }
 import ../drawings { all_drawings, stretches_of }
 import ./decisions { expected_decision }
-import ./helpers {
-  block_of, expect_number_refused, expect_transfer_refused, lock_briefly, must_lock,
-}
+import ./helpers { block_of, expect_number_refused, expect_transfer_refused }
 
 const first_size = 24
 
@@ -39,6 +37,7 @@ type Run {
   transfers: List<Transfer> = [],
   last_byte: u8 = 0,
   window: Int = 0,
+  traffic: Traffic = Traffic {},
 
   // For each segment that has been swapped out, how many of its bytes are in the backing store.
   stored: Map<Segment, Int> = Map(),
@@ -54,9 +53,20 @@ fn Run.pick(self, choice: u8) -> Segment {
   if pool.is_empty() { made_up(99) } else { pool[Int(choice) % pool.size] }
 }
 
+// The choice that picks this segment now.
+fn Run.choice_of(self, segment: Segment) -> u8 {
+  at = @contents.keys().find(segment) else panic("the segment doesn't exist")
+  if at >= 7 {
+    panic("a segment's position is its choice only among the first seven")
+  }
+
+  u8(at)
+}
+
+// Takes a step in the memory and in the model, and then checks that they agree.
 fn Run.perform(edit self, step: Step) {
-  before = copy @memory
-  needs_room = match step {
+  (before, clock, members) = (copy @memory, @history.size, @members())
+  match step {
     :create(length) => @create(length)
     :delete(choice) => @delete(@pick(choice))
     :read(choice, offset, count) => @read(@pick(choice), offset, count)
@@ -70,22 +80,10 @@ fn Run.perform(edit self, step: Step) {
     :set_size(size) => @set_size(size)
   }
 
-  moved = @check_traffic(before, needs_room)
-  if needs_room is some(segment) {
-    // Sparing the working set may cost more than this, and `check_decision` says just how much.
-    least = @least_cost(before, segment, @contents[segment].size) else panic("it found room")
-    if @window == 0 { expect moved == least } else { expect moved >= least }
-    if moved > 0 { expect @memory.last_decision?.cost == moved }
-  } else if step is not :swap_out(_) | :compact | :set_size(_) {
-    expect moved == 0
-  }
-
-  @check_decision(before, needs_room)
-  if needs_room is some(segment) { @history.push(segment) }
-  @check_uses()
-  @check_segments()
-  @check_transfers()
-  @check_gaps()
+  // A step uses one segment at most. Only that one can have needed room, and so forced a swap.
+  used = @history.get(clock)
+  @count_moves(before, to_spare: if used is none { [] } else { members })
+  check_step(self, before, step, used)
 }
 
 fn Run.finish(take self) {
@@ -95,49 +93,40 @@ fn Run.finish(take self) {
   expect not unlocked.blocks().any(block => block.is_locked)
 }
 
-// Each step returns the segment that it used, and so should have made room for, if any.
+// Each step below works out which fault its call should get, if any, and makes the call. If there's
+// none, it then does the same to the model.
 
-fn Run.create(edit self, length: Int) -> Segment? {
-  if length < 0 or length > @memory.core.size {
-    expect @memory.create(length) fails :bad_length
-    return none
-  }
+fn Run.create(edit self, length: Int) {
+  fault: Fault? = if @is_bad_length(length) { :bad_length } else { none }
+  var made: Segment? = none
+  expect fault_of(() => { made = @memory.create(length) }) == fault
+  segment = made else return
 
-  segment = @memory.create(length) catch fault { panic("{fault}") }
   expect not @contents.has(segment) and not @deleted.has(segment)
   @contents[segment] = List.filled(length, u8(0))
-  none
 }
 
-fn Run.delete(edit self, segment: Segment) -> Segment? {
-  if not @contents.has(segment) {
-    expect @memory.delete(segment) fails :no_such_segment
-    return none
-  }
+fn Run.delete(edit self, segment: Segment) {
+  fault = @removal_fault(segment)
+  expect fault_of(() => @memory.delete(segment)) == fault
+  if fault is not none { return }
 
-  if @is_locked(segment) {
-    expect @memory.delete(segment) fails :locked
-    return none
-  }
-
-  expect @memory.delete(segment) succeeds
   _ = @contents.swap_remove(segment)
   _ = @stored.swap_remove(segment)
   @deleted.push(segment)
-  none
 }
 
-fn Run.read(edit self, segment: Segment, offset: Int, count: Int) -> Segment? {
-  if @access_fault(segment, offset, count) is some(fault) {
-    expect fault_of(() => { _ = @memory.read(segment, offset, count) }) == fault
-    return none
-  }
+fn Run.read(edit self, segment: Segment, offset: Int, count: Int) {
+  fault = @access_fault(segment, offset, count)
+  var bytes = List<u8>()
+  expect fault_of(() => { bytes = @memory.read(segment, offset, count) }) == fault
+  if fault is not none { return }
 
-  expect @memory.read(segment, offset, count) == @contents[segment][offset..offset + count]
-  if count > 0 { segment } else { none }
+  expect bytes == @contents[segment][offset..offset + count]
+  if count > 0 { @history.push(segment) }
 }
 
-fn Run.write(edit self, segment: Segment, offset: Int, count: Int) -> Segment? {
+fn Run.write(edit self, segment: Segment, offset: Int, count: Int) {
   var bytes = List<u8>()
   for _ in 0..count {
     @last_byte = @last_byte % 255 + 1
@@ -146,16 +135,17 @@ fn Run.write(edit self, segment: Segment, offset: Int, count: Int) -> Segment? {
 
   fault = @access_fault(segment, offset, count)
   expect fault_of(() => @memory.write(segment, offset, bytes)) == fault
-  if fault is not none { return none }
+  if fault is not none { return }
+
   for i, byte in bytes { @contents[segment][offset + i] = byte }
-  if count > 0 { segment } else { none }
+  if count > 0 { @history.push(segment) }
 }
 
-fn Run.resize(edit self, segment: Segment, length: Int) -> Segment? {
+fn Run.resize(edit self, segment: Segment, length: Int) {
   is_present = block_of(@memory, segment) is not none
   fault: Fault? = if not @contents.has(segment) {
     :no_such_segment
-  } else if length < 0 or length > @memory.core.size {
+  } else if @is_bad_length(length) {
     :bad_length
   } else if @is_locked(segment) {
     :locked
@@ -166,29 +156,24 @@ fn Run.resize(edit self, segment: Segment, length: Int) -> Segment? {
   }
 
   expect fault_of(() => @memory.resize(segment, length)) == fault
-  if fault is not none { return none }
-  has_grown = length > @contents[segment].size
+  if fault is not none { return }
+
+  if is_present and length > @contents[segment].size { @history.push(segment) }
   @contents[segment].truncate(length)
   @contents[segment].grow_to(length, 0)
   if edit @stored.get(segment) is some(stored) { stored = min(stored, length) }
-  if is_present and has_grown { segment } else { none }
 }
 
-fn Run.swap_out(edit self, segment: Segment) -> Segment? {
-  if not @contents.has(segment) {
-    expect @memory.swap_out(segment) fails :no_such_segment
-  } else if @is_locked(segment) {
-    expect @memory.swap_out(segment) fails :locked
-  } else {
-    others = @memory.blocks().filter(block => block.segment != segment)
-    expect @memory.swap_out(segment) succeeds
-    expect @memory.blocks() == others
-  }
+fn Run.swap_out(edit self, segment: Segment) {
+  others = @memory.blocks().filter(block => block.segment != segment)
+  fault = @removal_fault(segment)
+  expect fault_of(() => @memory.swap_out(segment)) == fault
+  if fault is not none { return }
 
-  none
+  expect @memory.blocks() == others
 }
 
-fn Run.compact(edit self) -> Segment? {
+fn Run.compact(edit self) {
   order = @memory.blocks().map(block => block.segment)
   @memory.compact()
   expect @memory.blocks().map(block => block.segment) == order
@@ -198,56 +183,44 @@ fn Run.compact(edit self) -> Segment? {
     expect block.base == floor or @is_locked(block.segment)
     floor = block.base + block.length
   }
-
-  none
 }
 
-fn Run.lock(edit self, segment: Segment) -> Segment? {
+fn Run.lock(edit self, segment: Segment) {
   length = @contents.get(segment)?.size else 0
-  if @access_fault(segment, 0, length) is some(fault) {
-    expect fault_of(() => lock_briefly(edit @memory, segment)) == fault
-    return none
-  }
+  fault = @access_fault(segment, 0, length)
+  expect fault_of(() => @transfers.push(@memory.lock(segment))) == fault
+  if fault is not none { return }
 
-  @transfers.push(must_lock(edit @memory, segment))
-  if length > 0 { segment } else { none }
+  if length > 0 { @history.push(segment) }
 }
 
 // The device fills its buffer just before the transfer ends.
-fn Run.unlock(edit self, choice: u8) -> Segment? {
-  if @transfers.is_empty() { return none }
+fn Run.unlock(edit self, choice: u8) {
+  if @transfers.is_empty() { return }
   transfer = @transfers.remove(Int(choice) % @transfers.size)
   @memory.buffer(transfer).fill(choice)
   @contents[transfer.segment].fill(choice)
   @memory.unlock(transfer)
-  none
 }
 
-fn Run.set_window(edit self, window: Int) -> Segment? {
-  if window < 0 {
-    expect @memory.set_window(window) fails :bad_window
-  } else {
-    expect @memory.set_window(window) succeeds
-    @window = window
-  }
+fn Run.set_window(edit self, window: Int) {
+  fault: Fault? = if window < 0 { :bad_window } else { none }
+  expect fault_of(() => @memory.set_window(window)) == fault
+  if fault is not none { return }
 
-  none
+  @window = window
 }
 
-fn Run.set_size(edit self, size: Int) -> Segment? {
+fn Run.set_size(edit self, size: Int) {
   var core = copy @memory.core, blocks = copy @memory.blocks()
-  if size < 0 or @contents.any((_, bytes) => bytes.size > size) {
-    expect @memory.set_size(size) fails :bad_size
-  } else if @transfers.any(transfer => transfer.base + transfer.length > size) {
-    expect @memory.set_size(size) fails :locked
-  } else {
-    expect @memory.set_size(size) succeeds
+  fault = @size_fault(size)
+  expect fault_of(() => @memory.set_size(size)) == fault
+  if fault is none {
     core = List.filled_by(size, at => core.get(at) else 0)
     blocks.retain(block => block.base + block.length <= size)
   }
 
   expect @memory.core == core and @memory.blocks() == blocks
-  none
 }
 
 fn Run.access_fault(self, segment: Segment, offset: Int, count: Int) -> Fault? {
@@ -256,6 +229,21 @@ fn Run.access_fault(self, segment: Segment, offset: Int, count: Int) -> Fault? {
   if count > 0 and @least_cost(@memory, segment, bytes.size) is none { return :no_room }
   none
 }
+
+// The fault for deleting a segment, or for swapping it out by hand.
+fn Run.removal_fault(self, segment: Segment) -> Fault? {
+  if not @contents.has(segment) { return :no_such_segment }
+  if @is_locked(segment) { return :locked }
+  none
+}
+
+fn Run.size_fault(self, size: Int) -> Fault? {
+  if size < 0 or @contents.any((_, bytes) => bytes.size > size) { return :bad_size }
+  if @transfers.any(transfer => transfer.base + transfer.length > size) { return :locked }
+  none
+}
+
+fn Run.is_bad_length(self, length: Int) -> Bool { length < 0 or length > @memory.core.size }
 
 fn Run.is_locked(self, segment: Segment) -> Bool {
   @transfers.any(transfer => transfer.segment == segment)
@@ -284,35 +272,55 @@ fn Run.least_cost(self, before: Memory, segment: Segment, length: Int) -> Int? {
   costs.min()
 }
 
-// Compares the report with what the last step did, and returns the bytes that it slid or sent out.
-fn Run.check_traffic(edit self, before: Memory, needs_room: Segment?) -> Int {
-  var expected = before.traffic
+// Works out the last step's traffic from where the segments were before it, and where they are now.
+fn Run.count_moves(edit self, before: Memory, to_spare: [Segment]) {
+  var is_forced = false
   for block in before.blocks() {
     if block_of(@memory, block.segment) is some(now) {
-      if now.base != block.base { expected.slid += block.length }
+      if now.base != block.base { @traffic.slid += block.length }
     } else if @contents.get(block.segment) is some(bytes) and not bytes.is_empty() {
-      expected.swapped_out += block.length
+      @traffic.swapped_out += block.length
       @stored[block.segment] = block.length
-      if needs_room is not none and @members(@window).has(block.segment) {
-        expected.forced_swaps = before.traffic.forced_swaps + 1
-      }
+      if to_spare.has(block.segment) { is_forced = true }
     }
   }
 
+  if is_forced { @traffic.forced_swaps += 1 }
   for block in @memory.blocks() {
     if block_of(before, block.segment) is none {
-      expected.arrivals += 1
-      expected.swapped_in += (@stored.swap_remove(block.segment) else 0)
+      @traffic.arrivals += 1
+      @traffic.swapped_in += (@stored.swap_remove(block.segment) else 0)
     }
   }
+}
 
-  expect @memory.traffic == expected
-  expected.slid + expected.swapped_out - before.traffic.slid - before.traffic.swapped_out
+// `before` is the memory before the step, and `used` is the segment that the step used, if any.
+fn check_step(run: Run, before: Memory, step: Step, used: Segment?) {
+  run.check_traffic(before, step, used)
+  run.check_decision(before, used)
+  run.check_uses()
+  run.check_segments()
+  run.check_transfers()
+  run.check_gaps()
+}
+
+fn Run.check_traffic(self, before: Memory, step: Step, used: Segment?) {
+  expect @memory.traffic == @traffic
+
+  moved = @traffic.slid + @traffic.swapped_out - before.traffic.slid - before.traffic.swapped_out
+  if used is some(segment) {
+    // Sparing the working set may cost more than this, and `check_decision` says just how much.
+    least = @least_cost(before, segment, @contents[segment].size) else panic("it found room")
+    if @window == 0 { expect moved == least } else { expect moved >= least }
+    if moved > 0 { expect @memory.last_decision?.cost == moved }
+  } else if step is not :swap_out(_) | :compact | :set_size(_) {
+    expect moved == 0
+  }
 }
 
 // Only an arrival or a present segment's growth makes a decision.
-fn Run.check_decision(self, before: Memory, needs_room: Segment?) {
-  if needs_room is some(segment)
+fn Run.check_decision(self, before: Memory, used: Segment?) {
+  if used is some(segment)
       and @contents[segment].size > (block_of(before, segment)?.length else 0) {
     (decision, base) = expected_decision(before, segment, @contents[segment].size)
     expect @memory.last_decision == decision
@@ -331,9 +339,9 @@ fn Run.last_use(self, segment: Segment) -> Int? {
 }
 
 // The undeleted segments among the latest uses, with the most recent first.
-fn Run.members(self, window: Int) -> List<Segment> {
+fn Run.members(self) -> List<Segment> {
   var found = List<Segment>()
-  for segment in reverse @history.last_items(min(window, @history.size)) {
+  for segment in reverse @history.last_items(min(@window, @history.size)) {
     if @contents.has(segment) { found.push_unique(segment) }
   }
 
@@ -341,7 +349,7 @@ fn Run.members(self, window: Int) -> List<Segment> {
 }
 
 fn Run.check_uses(self) {
-  members = @members(@window)
+  members = @members()
   expect @memory.working_set()
     == WorkingSet { members, bytes: members.sum(member => @contents[member].size) }
   expect @memory.clock() == @history.size and @memory.window == @window
@@ -467,19 +475,19 @@ test "a memory refuses all of its twin's numbers and transfers" {
 fn run_from(drawing: Str) -> Run {
   var run = Run.new(drawing.size), fillers = List<Segment>()
   for stretch in stretches_of(drawing) {
-    _ = run.create(stretch.length)
-    segment = run.contents.keys().last() else panic("one was just made")
-    _ = run.write(segment, 0, stretch.length)
-    run.history.push(segment)
+    segment = add_segment(edit run, stretch.length)
+    run.perform(:write(run.choice_of(segment), 0, stretch.length))
     if stretch.is_free() { fillers.push(segment) }
-    if stretch.is_locked() {
-      _ = run.lock(segment)
-      run.history.push(segment)
-    }
+    if stretch.is_locked() { run.perform(:lock(run.choice_of(segment))) }
   }
 
-  for filler in fillers { _ = run.delete(filler) }
+  for filler in fillers { run.perform(:delete(run.choice_of(filler))) }
   run
+}
+
+fn add_segment(edit run: Run, length: Length) -> Segment {
+  run.perform(:create(length))
+  run.contents.keys().last() else panic("one was just made")
 }
 
 // Some plans are rare in a random run, such as one that slides neighbors away on both sides.
@@ -513,9 +521,8 @@ test "every size up to seven for every memory of six bytes agrees with the model
 fn used_run_from(drawing: Str, window: Int, edit rng: random.Rng) -> Run {
   var run = run_from(drawing), order = run.contents.keys()
   rng.shuffle(edit order)
-  for segment in order { _ = run.read(segment, 0, 1) }
-  run.history += order
-  _ = run.set_window(window)
+  for segment in order { run.perform(:read(run.choice_of(segment), 0, 1)) }
+  run.perform(:set_window(window))
   run
 }
 
@@ -525,8 +532,8 @@ test "every arrival and growth in every memory of six bytes agrees with the mode
   for drawing in all_drawings(6) {
     var arrival = used_run_from(drawing, window, edit rng)
     count = arrival.contents.size
-    _ = arrival.create(length)
-    arrival.perform(:read(u8(count), 0, 1))
+    newcomer = add_segment(edit arrival, length)
+    arrival.perform(:read(arrival.choice_of(newcomer), 0, 1))
 
     for choice in 0..count {
       grower = arrival.pick(u8(choice))
