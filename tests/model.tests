@@ -4,7 +4,6 @@
 
 import random
 import segments { Block, Fault, Gaps, Memory, Segment, Traffic, Transfer, WorkingSet }
-import ../descriptors { made_up }
 import ../drawings { all_drawings, stretches_of }
 import ./decisions { expected_decision }
 import ./helpers { block_of, expect_number_refused, expect_transfer_refused }
@@ -16,7 +15,7 @@ type NewSize = Int where -1 <= it <= first_size + 8
 type Length = Int where -1 <= it <= first_size + 1
 type Offset = Int where -1 <= it <= 9
 
-// A u8 picks a segment. Most pick one that exists, and a few pick one that has been deleted.
+// A u8 chooses a segment, as `Run.pick` says, or for `unlock` a transfer.
 type Step =
   | create(Length)
   | delete(u8)
@@ -48,9 +47,16 @@ type Run {
 
 fn Run.new(size: Size) -> Run { Run { memory: Memory.new(size) } }
 
+// One choice in eight is among the deleted segments, and the rest are among those that exist. If
+// there's none of that kind, it picks another memory's number, which faults as a deleted one does.
 fn Run.pick(self, choice: u8) -> Segment {
   pool = if choice % 8 == 7 { copy @deleted } else { @contents.keys() }
-  if pool.is_empty() { made_up(99) } else { pool[Int(choice) % pool.size] }
+  if pool.is_empty() { foreign_number() } else { pool[Int(choice) % pool.size] }
+}
+
+fn foreign_number() -> Segment {
+  var other = Memory.new(0)
+  other.create(0) catch fault { panic("{fault}") }
 }
 
 // The choice that picks this segment now.
