@@ -497,19 +497,14 @@ fn add_segment(edit run: Run, length: Length) -> Segment {
 }
 
 // Some plans are rare in a random run, such as one that slides neighbors away on both sides.
-test "every growth in every memory of seven bytes agrees with the model" {
+test "every resize in every memory of seven bytes agrees with the model" {
+  length = each(0..=7)
   for drawing in all_drawings(7) {
-    start = run_from(drawing)
-    for choice, block in start.memory.blocks() {
-      if block.is_locked { continue }
-      for length in block.length + 1..=7 {
-        var run = run_from(drawing)
-        run.perform(:resize(u8(choice), length))
-        run.finish()
-      }
+    for at in 0..stretches_of(drawing).count(stretch => not stretch.is_free()) {
+      var run = run_from(drawing)
+      run.perform(:resize(run.choice_of(run.memory.blocks()[at].segment), length))
+      run.finish()
     }
-
-    start.finish()
   }
 }
 
