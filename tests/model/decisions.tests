@@ -2,7 +2,7 @@
 // the rules in NOTES.md.
 
 import segments { Block, Decision, Memory, Method, Segment }
-import ./helpers { block_of }
+import ../helpers { block_of }
 
 data Way { method: Method, base: Int, cost: Int, displaced: List<Segment> = [] }
 
