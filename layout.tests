@@ -38,6 +38,13 @@ test "a memory that's full, or has no bytes, has no gaps" {
   expect layout.best_fit(1) is none
 }
 
+test "a lock marks only its own block" {
+  var layout = layout_of("aB.c")
+  layout.set_locked(0, true)
+  layout.set_locked(1, false)
+  expect layout.blocks.map(block => block.is_locked) == [true, false, false]
+}
+
 // Indexes the gaps of "..aaa.." with one more block. `insert` can't be given a misplaced one, since
 // its callers have to prove that the bytes are free. But every change of address ends in this call,
 // which checks them again as the program runs.
