@@ -39,6 +39,8 @@ fn end_of_gap(blocks: [Block], size: Size, gap: Size) -> Int {
   if gap == blocks.size { size } else { blocks[gap].base }
 }
 
+// The claims of the planner and the memory have their own `floor_of` and `ceiling_of` for these
+// two.
 pub fn Layout.gap_start(self, gap: Size) -> Int {
   require gap <= @blocks.size
 

@@ -167,8 +167,9 @@ pub type Memory {
     if fails { identical(self, old self) }
   }
 
-// Makes a memory whose size is `capacity`, a name that's kept here because callers may use it as a
-// label. It draws a random id, by which it and its copies tell their numbers from any other's.
+// Makes an empty memory of this size. It draws a random id, by which it and its copies tell their
+// numbers from any other memory's. The size is called `capacity` only here, since callers may use
+// that as a label.
 pub fn Memory.new(capacity: Size) -> Memory uses Random.bytes {
   claim result.core.size == capacity and result.traffic == Traffic {}
   claim result.clock() == 0 and result.window == 0

@@ -1,7 +1,7 @@
 // Giving space back to the host, when an image or the core gets shorter.
 //
-// That copies the bytes that remain, so it can't be done at every cut. Each function here waits
-// until enough has gone, though not so long that a list keeps the space of one twice its size.
+// That copies the bytes that remain, so it can't be done at every cut. Both functions here do it
+// about once for each halving. They tell when in different ways, because only the core can regrow.
 
 part of segments
 
