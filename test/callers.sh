@@ -3,10 +3,10 @@
 set -eu
 
 package=$(pwd)
-project=$(mktemp -d)
-trap 'rm -rf "$project"' EXIT
-cd "$project"
-mkdir src
+work=$(mktemp -d)
+trap 'rm -rf "$work"' EXIT
+mkdir -p "$work/caller/src"
+cd "$work/caller"
 cp "$package/package.stet" .
 stet add "$package" school/segments >log 2>&1 || { cat log; exit 1; }
 echo '  may use Random.bytes' >>package.stet  # This is the one grant that README.md asks for.
@@ -81,5 +81,25 @@ refused not-finished 'transfer = memory.lock(b)' 'if a == b { return }' 'memory.
 refused not-finished 'transfers: List<segments.Transfer> = [memory.lock(b)]' \
   'Console.print("{transfers.size}")'
 refused not-yours 'transfer = memory.lock(b)' 'segments.Transfer { .. } = take transfer'
+
+# Prints the first indented block of README.md after the line that starts with these words.
+readme_block() {
+  awk -v words="$1" '
+    index($0, words) == 1 { found = 1; next }
+    found && /^[^ ]/ { exit }
+    found && /^ / { print substr($0, 5) }
+  ' "$package/README.md"
+}
+
+# README.md's lesson is set up and runs as it's shown.
+mkdir "$work/readme"
+cd "$work/readme"
+ln -s "$package" segments
+readme_block "If this package's folder" | sh -e >log 2>&1 || { cat log; exit 1; }
+cd lesson
+readme_block 'Put this in src/main.stet' >src/main.stet
+if ! output=$(stet run 2>log) || [ "$output" != "$(readme_block 'Then `stet run`')" ]; then
+  report "printed what README.md shows, and not '$output'"
+fi
 
 exit $status
