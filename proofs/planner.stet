@@ -234,6 +234,8 @@ proof fn best_groups_give_the_best_plan(
 
   if candidates.cheapest() is none {
     best_groups_beat_every_stretch(layout, table, Candidates { window: 0 }, need)
+
+    // A window of 0 spares nothing, so only a lock can have ruled a stretch out.
     prove every base in 0..=layout.size - need { layout.has_lock_in(base, need) } by {
       prove not could_make_room(layout, table, 0, base, need, need)
     }
